@@ -1,0 +1,97 @@
+// One attempt to park the dragon. Its dots, its quotes and its replay are all read from `at`.
+//
+// Everybody backs toward the rear van at the same speed. The shout reaches the tail first, and each
+// carrier stops on hearing it, and tells the next after a delay. Meanwhile the next keeps coming.
+//
+// Times are in milliseconds and speeds in millimetres a second. That puts lengths in micrometres,
+// with nothing rounded. Positions are measured along the kerb from the rear van's bumper.
+import ./crew { Bib, Place, Shouter, crew_size }
+
+pub const centimetre = 10_000
+pub const metre = 100 * centimetre
+
+// Neighbours set out `spacing` apart, and can't be pressed closer than `tightest`.
+pub const spacing = 80 * centimetre
+pub const tightest = 30 * centimetre
+pub const slack = spacing - tightest
+
+pub const dragon_length = 34 * metre
+
+// The dragon starts `run_up` away from the rear van, and its crumpled tail takes up `tail_room`.
+const run_up = 5 * metre
+pub const tail_room = 90 * centimetre
+
+// Passing the message on takes up to `longest_prompt`, or else at least `shortest_late`.
+pub const longest_prompt = 350
+pub const shortest_late = 900
+
+pub type Delay = Int where 1 <= it <= longest_prompt or shortest_late <= it <= 2000
+pub type Speed = Int where 700 <= it <= 1400
+pub type Gap = Int where 28 * metre <= it <= 36 * metre
+pub type Time = Int where 0 <= it <= 100_000
+
+pub data Attempt {
+  key number: Int,
+  shouter: Shouter,
+  gap: Gap,
+  speed: Speed,
+  // Who stands in each place, and how long they take to pass the message on.
+  line_up: [Bib; crew_size],
+  delays: [Delay; crew_size],
+}
+
+// `squash` is how far the next carrier has tried to walk into this one's space. The front carrier
+// gets the same from the dragon's head, which swings on a little.
+pub data Carrier { position: Int, squash: Int }
+
+// A carrier is flattened when there's no slack left, so that the next one piles up too.
+pub fn is_flattened(squash: Int) -> Bool { squash > slack }
+
+pub fn Attempt.is_late(self, place: Place) -> Bool { @delays[place] >= shortest_late }
+
+// The shouter watches the nose clear the front van. In a short gap, that's too late for the tail.
+pub fn Attempt.shouted_at(self) -> Int {
+  claim 0 <= result <= 20_000
+
+  (run_up + dragon_length - @gap) / @speed + @shouter.dither
+}
+
+// When the shout has been passed on `count` times, which is when the carrier in that place hears
+// it.
+pub fn Attempt.heard_at(self, count: Int) -> Time {
+  require 0 <= count <= crew_size
+
+  @shouted_at() + @delays[..count].sum()
+}
+
+pub fn Attempt.duration(self) -> Time { @heard_at(crew_size) }
+
+// Every carrier at one moment, from the tail to the head.
+pub fn Attempt.at(self, time: Time) -> List<Carrier> {
+  claim result.size == crew_size
+
+  // Nobody goes through the van or through a neighbour, and the dragon is never stretched.
+  claim every carrier in result { carrier.position >= tail_room and carrier.squash >= 0 }
+  claim every i in 1..crew_size {
+    tightest <= result[i].position - result[i - 1].position <= spacing
+  }
+
+  // A carrier's squash is the room that they've lost, until there's no more to lose.
+  claim every i in 1..crew_size {
+    result[i].position - result[i - 1].position == spacing - min(result[i - 1].squash, slack)
+  }
+
+  var carriers = List<Carrier>(), obstacle = tail_room, heard = @shouted_at()
+  for place, delay in @delays {
+    start = tail_room + run_up + place * spacing
+    position = max(start - @speed * min(time, heard), obstacle)
+    heard += delay
+    carriers.push(Carrier { position, squash: position - (start - @speed * min(time, heard)) })
+    obstacle = position + tightest
+  }
+
+  carriers
+}
+
+// How hard each carrier has been squashed by the end. This is the attempt's row of the chart.
+pub fn Attempt.squashes(self) -> List<Int> { @at(@duration()).map(carrier => carrier.squash) }

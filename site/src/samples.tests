@@ -1,0 +1,27 @@
+// Attempts that are simple enough to work out by hand.
+import ./attempt { Attempt, metre }
+import ./crew { Place, crew_size }
+
+// At a metre a second and a tenth of a second each, everybody loses 10 cm. Bib 1 has the tail.
+pub fn tidy() -> Attempt {
+  var sample = Attempt {
+    number: 1,
+    shouter: :major,
+    gap: 35 * metre,
+    speed: 1000,
+    line_up: [1; crew_size],
+    delays: [100; crew_size],
+  }
+
+  for place in 0..crew_size { sample.line_up[place] = place + 1 }
+  sample
+}
+
+pub fn late_at(place: Place) -> Attempt {
+  var sample = tidy()
+  sample.delays[place] = 1500
+  sample
+}
+
+// The gap is two metres shorter than the dragon.
+pub fn cramped() -> Attempt { Attempt { ..tidy(), gap: 32 * metre } }

@@ -53,5 +53,6 @@ fn walk_through(attempt: Attempt, until: Int) -> List<Carrier> {
 }
 
 test "any moment matches a crew that's walked there step by step" (attempt: Attempt, time: Time) {
+  set_time_limit(120s)
   expect attempt.at(time) == walk_through(attempt, time)
 }

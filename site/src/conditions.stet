@@ -1,0 +1,46 @@
+// What drifts as the day goes on: the vans shuffle, the pace rises and falls, and the silver band
+// marches up and down. They change slowly, so the attempts in their own order look like a picture.
+//
+// `progress` runs from 0 at the first attempt to 1 at the end of the day.
+import math { tau }
+import random { Rng }
+import ./attempt { Delay, Gap, Speed, centimetre, longest_prompt }
+import ./crew { crew_size }
+
+// How far through its cycle each thing is when the day begins.
+pub type Conditions { vans: F64, pace: F64, band: F64 }
+
+pub fn Conditions.new(edit rng: Rng) -> Conditions {
+  Conditions { vans: rng.float(), pace: rng.float(), band: rng.float() }
+}
+
+// Swings smoothly between 0 and 1.
+fn wave(cycles: F64) -> F64 { (1.0 + (cycles * tau).sin()) / 2.0 }
+
+// The gap is mostly about the dragon's length, with spells in which it's hopeless.
+pub fn Conditions.gap(self, edit rng: Rng, progress: F64) -> Gap {
+  pinch = wave(@vans + progress * 2.0).powi(3) * 0.8 + rng.float() * 0.2
+  (3500.0 - pinch * 560.0).to_int_clamped(2800, 3600) * centimetre
+}
+
+pub fn Conditions.speed(self, edit rng: Rng, progress: F64) -> Speed {
+  hurry = wave(@pace + progress * 3.0) * 0.6 + rng.float() * 0.4
+  (70.0 + hurry * 70.0).to_int_clamped(70, 140) * 10
+}
+
+// Carriers beside the band take longer to make themselves heard. Its players slip off to the pub
+// one by one, so the din reaches fewer places as the day goes on.
+pub fn Conditions.prompt_delays(self, edit rng: Rng, progress: F64) -> [Delay; crew_size] {
+  claim every delay in result { delay <= longest_prompt }
+
+  band_place = 11.0 + wave(@band + progress * 1.75) * 21.0
+  earshot = 7.5 - progress * 5.0
+
+  var delays: [Delay; crew_size] = [1; crew_size]
+  for place in 0..crew_size {
+    din = (-((F64(place) - band_place) / earshot).powi(4)).exp()
+    delays[place] = (55.0 + rng.float() * 25.0 + din * 270.0).to_int_clamped(1, longest_prompt)
+  }
+
+  delays
+}

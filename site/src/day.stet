@@ -1,0 +1,119 @@
+// A whole day of attempts, made from a seed. One carrier, the dawdler, is late in all of them.
+import random { Rng }
+import ./attempt { Attempt, Delay, shortest_late }
+import ./conditions { Conditions }
+import ./crew { Bib, Place, Shouter, crew_size }
+
+pub const attempt_count = 200
+
+// The dawdler is private, so the rest of the page has to find them from the dots, as a reader does.
+pub type Day { pub readonly attempts: List<Attempt>, dawdler: Bib }
+  claim @attempts.size == attempt_count
+  claim every attempt in @attempts { is_late_in(attempt, @dawdler) }
+  // Everybody else pays attention the first time, so nobody else is always late.
+  claim is_alone_late(@attempts[0], @dawdler)
+
+pub spec fn Day.is_dawdler(self, bib: Bib) -> Bool { bib == @dawdler }
+
+// The tail's place is left out, since lateness there looks the same as hitting the van.
+pub spec fn is_late_in(attempt: Attempt, bib: Bib) -> Bool {
+  any place in 1..crew_size { attempt.line_up[place] == bib and attempt.is_late(place) }
+}
+
+spec fn is_alone_late(attempt: Attempt, bib: Bib) -> Bool {
+  every place in 0..crew_size {
+    if attempt.is_late(place) { attempt.line_up[place] == bib }
+  }
+}
+
+pub fn Day.new(seed: Int) -> Day {
+  var rng = random.new(seed)
+  dawdler = rng.between(1, crew_size)
+  conditions = Conditions(edit rng)
+  turns = share_out_turns(edit rng, dawdler)
+
+  var attempts = List<Attempt>()
+  for index, formation in turns {
+    progress = F64(index) / F64(attempt_count)
+    var delays = conditions.prompt_delays(edit rng, progress)
+    if index > 0 { add_lapses(edit rng, edit delays, formation) }
+    delays[formation.dawdler_place] = rng.between(1300, 1700)
+    attempts.push(Attempt {
+      number: index + 1,
+      shouter: formation.shouter,
+      gap: conditions.gap(edit rng, progress),
+      speed: conditions.speed(edit rng, progress),
+      line_up: formation.line_up,
+      delays,
+    })
+  }
+
+  Day { attempts, dawdler }
+}
+
+// Each shouter lines the crew up in their own order, which scatters the dawdler's pile-ups over the
+// chart. Each also has a mutineer, who is often late for that shouter, and makes a false trail.
+type Formation {
+  shouter: Shouter,
+  line_up: [Bib; crew_size],
+  dawdler_place: Place,
+  mutineer_place: Place,
+}
+
+spec fn Formation.hides(self, dawdler: Bib) -> Bool {
+  @dawdler_place > 0 and @line_up[@dawdler_place] == dawdler
+}
+
+// The dawdler and the mutineer stand in one of five stretches of the body. Those keep clear of the
+// tail, where the van's pile-ups would cover theirs.
+const first_stretch = 8
+const stretch_length = 6
+const stretch_count = 5
+
+fn place_in_stretch(edit rng: Rng, stretch: Int) -> Place {
+  first_stretch + stretch.floor_mod(stretch_count) * stretch_length + rng.below(4)
+}
+
+fn form_up(edit rng: Rng, shouter: Shouter, dawdler: Bib, stretch: Int) -> Formation {
+  claim result.hides(dawdler)
+
+  dawdler_place = place_in_stretch(edit rng, stretch)
+  other_stretch = stretch + rng.between(2, 3)
+  mutineer_place = place_in_stretch(edit rng, other_stretch)
+
+  var line_up: [Bib; crew_size] = [1; crew_size]
+  for place in 0..crew_size { line_up[place] = place + 1 }
+  rng.shuffle(edit line_up)
+  line_up.swap(dawdler_place, line_up.find(dawdler) else panic("every bib is in the line-up"))
+  Formation { shouter, line_up, dawdler_place, mutineer_place }
+}
+
+// The formation for each attempt. Every shouter gets as many turns, in no order.
+fn share_out_turns(edit rng: Rng, dawdler: Bib) -> List<Formation> {
+  claim result.size == attempt_count
+  claim every formation in result { formation.hides(dawdler) }
+
+  var stretches = List.filled_by(stretch_count, stretch => stretch)
+  rng.shuffle(edit stretches)
+
+  var formations = List<Formation>()
+  for i, shouter in Shouter.all {
+    formations.push(form_up(edit rng, shouter, dawdler, stretches[i]))
+  }
+
+  var turns = List.filled_by(attempt_count, turn => formations[turn % formations.size])
+  rng.shuffle(edit turns)
+  turns
+}
+
+// Anybody can be late now and then.
+fn add_lapses(edit rng: Rng, edit delays: [Delay; crew_size], formation: Formation) {
+  if rng.chance(0.6) {
+    delays[formation.mutineer_place] = rng.between(shortest_late, 1700)
+  }
+
+  if rng.chance(0.4) {
+    place = rng.below(crew_size)
+    delays[place] = rng.between(shortest_late, 1700)
+  }
+}

@@ -66,6 +66,11 @@ pub fn Attempt.heard_at(self, count: Int) -> Time {
 
 pub fn Attempt.duration(self) -> Time { @heard_at(crew_size) }
 
+// Where a carrier would be after walking for this long with nothing in the way.
+fn Attempt.unhindered(self, place: Place, time: Time) -> Int {
+  tail_room + run_up + place * spacing - @speed * time
+}
+
 // Every carrier at one moment, from the tail to the head.
 pub fn Attempt.at(self, time: Time) -> List<Carrier> {
   claim result.size == crew_size
@@ -81,12 +86,18 @@ pub fn Attempt.at(self, time: Time) -> List<Carrier> {
     result[i].position - result[i - 1].position == spacing - min(result[i - 1].squash, slack)
   }
 
+  // It's what the next carrier would have walked, unhindered, before being told to stop.
+  claim every place, carrier in result {
+    carrier.squash == carrier.position - @unhindered(place, min(time, @heard_at(place + 1)))
+  }
+
   var carriers = List<Carrier>(), obstacle = tail_room, heard = @shouted_at()
   for place, delay in @delays {
-    start = tail_room + run_up + place * spacing
-    position = max(start - @speed * min(time, heard), obstacle)
+    invariant heard == @heard_at(place)
+
+    position = max(@unhindered(place, min(time, heard)), obstacle)
     heard += delay
-    carriers.push(Carrier { position, squash: position - (start - @speed * min(time, heard)) })
+    carriers.push(Carrier { position, squash: position - @unhindered(place, min(time, heard)) })
     obstacle = position + tightest
   }
 
@@ -95,3 +106,13 @@ pub fn Attempt.at(self, time: Time) -> List<Carrier> {
 
 // How hard each carrier has been squashed by the end. This is the attempt's row of the chart.
 pub fn Attempt.squashes(self) -> List<Int> { @at(@duration()).map(carrier => carrier.squash) }
+
+// By the end, each carrier has had their own delay's worth, and whatever the last had no room for.
+pub proof fn squash_carries_over(attempt: Attempt, place: Place) {
+  require place > 0
+  claim attempt.squashes()[place]
+    == attempt.speed * attempt.delays[place] + max(attempt.squashes()[place - 1] - slack, 0)
+
+  prove attempt.heard_at(place + 1) == attempt.heard_at(place) + attempt.delays[place]
+  prove attempt.heard_at(place + 1) <= attempt.duration()
+}

@@ -20,7 +20,7 @@ fn wave(cycles: F64) -> F64 { (1.0 + (cycles * tau).sin()) / 2.0 }
 // The gap is mostly about the dragon's length, with spells in which it's hopeless.
 pub fn Conditions.gap(self, edit rng: Rng, progress: F64) -> Gap {
   pinch = wave(@vans + progress * 2.0).powi(3) * 0.8 + rng.float() * 0.2
-  (3500.0 - pinch * 560.0).to_int_clamped(2800, 3600) * centimetre
+  (3480.0 - pinch * 400.0).to_int_clamped(2800, 3600) * centimetre
 }
 
 pub fn Conditions.speed(self, edit rng: Rng, progress: F64) -> Speed {

@@ -1,0 +1,38 @@
+.paper {
+  container-type: inline-size;
+  max-width: 82rem;
+  margin: 0 auto;
+  padding: 0.9rem clamp(0.7rem, 2.2vw, 2rem) 2rem;
+  background: var(--newsprint);
+  color: var(--ink);
+  box-shadow: inset 0 0 5rem #b79c5c33, 0 0 2rem #0008;
+}
+
+.masthead { display: grid; grid-template-columns: 10rem 1fr 10rem; align-items: center; gap: 0.5rem }
+.title { font-size: 4.6cqw; font-weight: 700; font-variant: small-caps; line-height: 1; text-align: center }
+.ear { padding: 0.25rem 0.5rem; border: 1px solid; font-size: 0.75rem; line-height: 1.2; text-align: center }
+.ear b { display: block; color: var(--red); letter-spacing: 0.1em; text-transform: uppercase }
+
+.dateline {
+  grid-column: 1 / -1;
+  display: grid;
+  grid-template-columns: 1fr auto 1fr;
+  padding: 0.15rem 0;
+  border-top: 4px double;
+  border-bottom: 1px solid;
+  font-size: 0.72rem;
+  letter-spacing: 0.1em;
+  text-transform: uppercase;
+}
+.dateline span:last-child { text-align: right }
+
+main {
+  display: grid;
+  grid-template: "splash splash splash" "story picture inquiry" / 2.1fr minmax(0, 7.6fr) 2.5fr;
+  gap: 0.8rem 1.1rem;
+}
+
+.splash { grid-area: splash; display: block; padding: 0.4rem 0 0.6rem; border-bottom: 1px solid; text-align: center }
+.splash h1 { font-size: 9.6cqw; letter-spacing: -0.025em; line-height: 0.95 }
+.splash p { margin: 0; color: inherit; font-size: clamp(1rem, 1.9cqw, 1.5rem); font-style: italic }
+.picture { grid-area: picture }

@@ -1,6 +1,6 @@
 // The front page of the local paper.
-import ./chart { Chart }
 import ./edition
+import ./picture { Picture }
 
 view Page() {
   <div class="paper light">
@@ -12,7 +12,7 @@ view Page() {
           "Forty squashed in two hundred attempts to park. “It’s not a photograph,” says editor"
         </p>
       </hgroup>
-      <figure class="picture"><Chart/></figure>
+      <div class="picture"><Picture/></div>
     </main>
   </div>
 }

@@ -1,11 +1,12 @@
 // Where the chart's rows and dots go, in the units of its SVG.
-import ./attempt { metre }
+import ./attempt { Attempt, metre }
 import ./crew { Place, crew_size }
 import ./geometry { Point }
+import ./orders { Order }
 
 pub const width = 780.0
 pub const height = 820.0
-pub const margin = 48.0
+pub const margin = 54.0
 pub const heading_height = 22.0
 pub const column_width = 18.0
 
@@ -27,9 +28,50 @@ pub fn dots_path(squashes: [Int]) -> Text {
   path
 }
 
+// A run of rows under one heading. `first` is the index of its top attempt.
+pub data Block { key first: Int, top: F64, bottom: F64 }
+
+pub data Layout {
+  // The attempts' indexes, from the top down.
+  ranking: List<Int>,
+  // Where each row begins, by its attempt's index.
+  starts: List<Point>,
+  blocks: List<Block>,
+}
+
+pub fn Layout.new(attempts: [Attempt], order: Order) -> Layout {
+  ranking = order.ranking(attempts)
+  runs: List<List<Int>> = if order == :shouter {
+    split_by_shouter(attempts, ranking)
+  } else {
+    [ranking]
+  }
+
+  pitch = (height - F64(runs.size) * heading_height) / F64(attempts.size)
+
+  var starts = List.filled(attempts.size, Point {}), blocks = List<Block>()
+  for run in runs {
+    top = (blocks.last()?.bottom else 0.0) + heading_height
+    blocks.push(Block { first: run[0], top, bottom: top + F64(run.size) * pitch })
+    for rank, index in run {
+      starts[index] = Point { x: margin + nudge(rank), y: top + (F64(rank) + 0.5) * pitch }
+    }
+  }
+
+  Layout { ranking, starts, blocks }
+}
+
+fn split_by_shouter(attempts: [Attempt], ranking: [Int]) -> List<List<Int>> {
+  var runs = List<List<Int>>()
+  for rank, index in ranking {
+    if rank == 0 or attempts[ranking[rank - 1]].shouter != attempts[index].shouter { runs.push([]) }
+    runs[runs.size - 1].push(index)
+  }
+
+  runs
+}
+
 // Alternate rows are nudged left and right, so that the dots nest as they do in a printer's screen.
-pub fn row_start(rank: Int, count: Int) -> Point {
-  nudge = column_width / (if rank % 2 == 0 { -4.0 } else { 4.0 })
-  pitch = (height - heading_height) / F64(count)
-  Point { x: margin + nudge, y: heading_height + (F64(rank) + 0.5) * pitch }
+fn nudge(rank: Int) -> F64 {
+  column_width / (if rank % 2 == 0 { -4.0 } else { 4.0 })
 }

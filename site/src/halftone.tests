@@ -1,3 +1,5 @@
+import ./day { Day }
+
 test "a harder squash makes a fatter dot" (squash: u16, extra: u16) {
   expect dot_radius(Int(squash) * 1000) < dot_radius((Int(squash) + extra + 1) * 1000)
 }
@@ -6,4 +8,27 @@ test "each dot is a circle in the middle of its column" {
   expect dots_path([metre / 3, metre])
     == "M 9 -3.5 a 3.5 3.5 0 1 0 0 7 a 3.5 3.5 0 1 0 0 -7 "
       + "M 27 -4.95 a 4.95 4.95 0 1 0 0 9.9 a 4.95 4.95 0 1 0 0 -9.9 "
+}
+
+// The bibs over the left edges of a block's solid stripes. Dots of radius 4.5 touch their
+// neighbours.
+fn stripe_starts(block: [Attempt]) -> List<Int> {
+  rows = block.map(attempt => attempt.squashes())
+  is_solid = List.filled_by(40, place => rows.all(row => dot_radius(row[place]) >= 4.5))
+  List
+    .filled_by(39, i => i + 1)
+    .filter(place => is_solid[place] and not is_solid[place - 1])
+    .map(place => Int(block[0].line_up[place]))
+}
+
+test "year after year, only the dawdler starts a solid stripe for every shouter" {
+  attempts = Day(each(1974..2004)).attempts
+  runs = split_by_shouter(attempts, Order.shouter.ranking(attempts))
+  starts = runs.map(run => stripe_starts(run.map(index => attempts[index])))
+  late_place = attempts[0].delays.find_where(delay => delay >= 900) else panic("nobody was late")
+  in_all = starts[0].filter(bib => starts.all(block => block.has(bib)))
+  expect in_all == [attempts[0].line_up[late_place]]
+
+  // The first picture gives nothing away.
+  for block in attempts.chunks(40) { expect stripe_starts(block).is_empty() }
 }

@@ -1,0 +1,10 @@
+.axes { font: 700 13px var(--font-heading) }
+.axes > * { animation: ink-in 0.9s }
+text { dominant-baseline: central }
+.at-end { text-anchor: end }
+.note { font: italic 14px var(--font-sans); text-anchor: middle }
+.reading { fill: var(--faded-ink) }
+.bib { fill: var(--red); font-size: 12.5px; text-anchor: middle }
+.shouter { fill: var(--newsprint); font-size: 15px; text-anchor: middle; text-transform: uppercase }
+
+@keyframes ink-in { 0%, 50% { opacity: 0 } }

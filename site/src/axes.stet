@@ -1,0 +1,47 @@
+// The words and numbers round the edge of the chart.
+import ./attempt { Attempt }
+import ./edition
+import ./halftone { Block, column_x, margin, width }
+import ./reader
+
+const marked_ranks = [0, 24, 49, 74, 99, 124, 149, 174, 199]
+
+pub view Axes() {
+  <g class="axes">
+    if reader.order == :shouter {
+      for block in reader.layout.blocks {
+        <LineUp block={block} attempt={edition.attempts[block.first]}/>
+      }
+    } else {
+      <Scale/>
+    }
+  </g>
+}
+
+view Scale() {
+  <text x={margin} y="11">"TAIL"</text>
+  <text class="note" x={(margin + width) / 2.0} y="11">"the shout travels this way →"</text>
+  <text class="at-end" x={width - 6.0} y="11">"HEAD"</text>
+  for rank in marked_ranks {
+    index = reader.layout.ranking[rank]
+    <text class="reading at-end" x={margin - 5.0} y={reader.layout.starts[index].y}>
+      {reader.order.reading(edition.attempts[index])}
+    </text>
+  }
+}
+
+// All of a shouter's attempts have the same line-up, so any one of them can label the block.
+view LineUp(block: Block, attempt: Attempt) {
+  <g class="line-up" transform="translate({margin} {block.top})">
+    <rect x="-34" y="-16" width="24" height={block.bottom - block.top + 16.0}/>
+    <text
+      class="shouter"
+      transform="translate(-22 {(block.bottom - block.top) / 2.0 - 8.0}) rotate(-90)"
+    >
+      {reader.order.reading(attempt)}
+    </text>
+    for place, bib in attempt.line_up key place {
+      <text class="bib" x={column_x(place)} y="-10">"{bib}"</text>
+    }
+  </g>
+}

@@ -1,0 +1,52 @@
+import test_tabs { BrowserTab, css, open_tab }
+import ./attempt { Attempt }
+import ./day { Day }
+import ./reading { printed_rows }
+
+with test_tabs
+
+test "every dot is as fat as its carrier was squashed" {
+  attempts = Day(1974).attempts
+  for rank, row in printed_rows(open_tab("/")) {
+    expect row.index == rank and row.radii.size == 40
+    for place, squash in attempts[rank].squashes() {
+      metres = F64(squash) / 1e6
+      expect row.radii[place].is_near(7.0 * (metres / (metres + 1.0)).sqrt(), 0.006)
+    }
+  }
+}
+
+fn sorted_attempts(tab: BrowserTab, label: Str) -> List<Attempt> {
+  tab.click(label)
+  attempts = Day(1974).attempts
+  printed_rows(tab).map(row => attempts[row.index])
+}
+
+test "the rows sort by gap, and the axis gives the gaps" {
+  tab = open_tab("/")
+  gaps = sorted_attempts(tab, "Gap length").map(attempt => attempt.gap / 10_000)
+  expect gaps == gaps.sorted()
+  marked = [0, 24, 49, 74, 99, 124, 149, 174, 199].map(rank => gaps[rank])
+  expect tab.texts(css(".reading")) == marked.map(cm => "{cm / 100}.{(cm % 100).zero_pad(2)} m")
+}
+
+test "the rows sort by speed, and go back as they happened" {
+  tab = open_tab("/")
+  speeds = sorted_attempts(tab, "Speed").map(attempt => attempt.speed)
+  expect speeds == speeds.sorted()
+  expect tab.texts(css(".reading"))[0] == "0.{speeds[0] / 10} m/s"
+  expect sorted_attempts(tab, "As it happened") == Day(1974).attempts
+  expect tab.texts(css(".reading"))[..3] == ["No. 1", "No. 25", "No. 50"]
+}
+
+test "each shouter's rows come under their name and their line-up" {
+  tab = open_tab("/")
+  attempts = sorted_attempts(tab, "Who was shouting")
+  names = tab.texts(css(".shouter"))
+  bibs = tab.texts(css(".bib"))
+  for rank, attempt in attempts {
+    block = rank / 40
+    expect names[block] == attempt.shouter.title
+    expect bibs[block * 40..block * 40 + 40] == attempt.line_up.map(bib => "{bib}")
+  }
+}

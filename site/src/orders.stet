@@ -1,0 +1,44 @@
+// The ways to sort the chart's rows.
+import ./attempt { Attempt, Gap, Speed, metre }
+
+pub table Order | label: Str {
+  time          | "As it happened"
+  gap           | "Gap length"
+  speed         | "Speed"
+  shouter       | "Who was shouting"
+}
+
+fn Order.measure(self, attempt: Attempt) -> Int {
+  match self {
+    :time => attempt.number
+    :gap => attempt.gap
+    :speed => attempt.speed
+    :shouter => Int(attempt.shouter)
+  }
+}
+
+// The attempts' indexes from the top of the chart to the bottom. Ties stay as they happened.
+pub fn Order.ranking(self, attempts: [Attempt]) -> List<Int> {
+  claim is_permutation(result, range_list(0, attempts.size))
+  claim every i in 1..result.size {
+    @measure(attempts[result[i - 1]]) <= @measure(attempts[result[i]])
+  }
+
+  var indexes = List.filled_by(attempts.size, index => index)
+  indexes.sort_by(index => @measure(attempts[index]))
+  indexes
+}
+
+// What the chart's axis says beside this attempt.
+pub fn Order.reading(self, attempt: Attempt) -> Text {
+  match self {
+    :time => "No. {attempt.number}"
+    :gap => gap_text(attempt.gap)
+    :speed => speed_text(attempt.speed)
+    :shouter => attempt.shouter.title
+  }
+}
+
+pub fn gap_text(gap: Gap) -> Text { "{(F64(gap) / F64(metre)).to_fixed(2)} m" }
+
+pub fn speed_text(speed: Speed) -> Text { "{(F64(speed) / 1000.0).to_fixed(2)} m/s" }

@@ -1,0 +1,32 @@
+// The chart, with the tabs that sort it and its caption.
+import widgets/tabs
+import ./chart { Chart }
+import ./orders { Order }
+import ./reader
+
+table caption(order: Order) -> (Str, Str) {
+  :time    => ("Our picture.", "The first attempt is at the top. The grey serpent is the silver band, which marched up and down all day drowning people out.")
+  :gap     => ("The thin end.", "The shortest gap is at the top. The dragon is 34 m long, and the black wedge is its tail finding that out.")
+  :speed   => ("Night falls.", "The slowest attempt is at the top. The faster they backed, the further each walked before being told not to.")
+  :shouter => ("Well, well.", "Each shouter lined the crew up differently, so bib numbers head each block. Which number starts a solid stripe in all five?")
+}
+
+pub view Picture() {
+  <tabs.Tabs
+    id="orders"
+    class="orders"
+    aria-label="Sort the rows"
+    items={Order.all}
+    selected={reader.order}
+    on.select={reader.sort_by(value)}
+  >
+    view label(order) { {order.label} }
+  </tabs.Tabs>
+  <tabs.Panel id="orders" class="panel">
+    (title, words) = caption(reader.order)
+    <figure>
+      <figcaption><b>{title}</b>" {words}"</figcaption>
+      <Chart/>
+    </figure>
+  </tabs.Panel>
+}

@@ -1,0 +1,21 @@
+// Reads the chart back from the page, with no help from the code that laid it out.
+import test_tabs { BrowserTab, css }
+
+pub data PrintedRow { index: Int, x: F64, y: F64, radii: List<F64> }
+
+pub fn numbers_in(text: Str) -> List<F64> {
+  spaced = text.replace("px", " ").replace("(", " ").replace(")", " ").replace(",", " ")
+  spaced.words().list().filter_map(word => word.to_float())
+}
+
+pub fn printed_row(tab: BrowserTab, index: Int) -> PrintedRow {
+  target = css(".dots path:nth-child({index + 1})")
+  start = numbers_in(tab.attribute(target, "style") else "")
+  radii = numbers_in(tab.attribute(target, "d") else "").chunks(16).map(dot => dot[2])
+  PrintedRow { index, x: start[0], y: start[1], radii }
+}
+
+// From the top of the chart to the bottom.
+pub fn printed_rows(tab: BrowserTab) -> List<PrintedRow> {
+  List.filled_by(200, index => printed_row(tab, index)).sorted_by(row => row.y)
+}

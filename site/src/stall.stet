@@ -1,0 +1,49 @@
+// The fruit stall along the pavement, and which of its crates the dragon knocks over.
+import ./attempt { Attempt, Time }
+import ./buckle { Spot, pose }
+
+// There's one crate of each, in this order from the rear van.
+pub table Fruit | color: Literal | radius: F64 {
+  melons        | "#5f9a46"      | 19.0
+  oranges       | "#f08a1d"      | 14.0
+  plums         | "#74407f"      | 11.0
+  lemons        | "#f2d23c"      | 12.0
+  apples        | "#8fbb43"      | 13.0
+  cherries      | "#a3182f"      | 9.0
+  peaches       | "#f5a271"      | 13.0
+  limes         | "#58a84a"      | 11.0
+  grapefruit    | "#f4c245"      | 17.0
+  figs          | "#5d3f66"      | 11.0
+  tomatoes      | "#e2402a"      | 12.0
+  pears         | "#bcc455"      | 13.0
+  coconuts      | "#7a5233"      | 17.0
+  apricots      | "#f6a93b"      | 11.0
+}
+
+pub const stall_start = 200
+pub const stall_front = -195
+pub const crate_width = 150
+
+// How far the body sticks out on each side of its carrier.
+pub const body_reach = 70
+
+pub fn Fruit.crate_x(self) -> Int { stall_start + Int(self) * crate_width }
+
+// The crate that a carrier at this spot has been pushed into.
+pub fn fruit_at(spot: Spot) -> Fruit? {
+  if spot.y - body_reach >= stall_front or spot.x < stall_start { return none }
+  Fruit.all.get((spot.x - stall_start) / crate_width)
+}
+
+// When each crate is first hit, earliest first.
+pub fn knocks(attempt: Attempt) -> Map<Fruit, Time> {
+  var found = Map<Fruit, Time>()
+  for step in 0..=attempt.duration().ceil_div(40) {
+    time = min(step * 40, attempt.duration())
+    for spot in pose(attempt, time) {
+      if fruit_at(spot) is some(fruit) and not found.has(fruit) { found[fruit] = time }
+    }
+  }
+
+  found
+}

@@ -107,6 +107,8 @@ pub fn Attempt.at(self, time: Time) -> List<Carrier> {
 // How hard each carrier has been squashed by the end. This is the attempt's row of the chart.
 pub fn Attempt.squashes(self) -> List<Int> { @at(@duration()).map(carrier => carrier.squash) }
 
+pub fn Attempt.hits_van(self) -> Bool { @at(@duration())[0].position == tail_room }
+
 // By the end, each carrier has had their own delay's worth, and whatever the last had no room for.
 pub proof fn squash_carries_over(attempt: Attempt, place: Place) {
   require place > 0

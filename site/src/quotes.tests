@@ -1,0 +1,38 @@
+import ./samples { cramped, late_at, tidy }
+
+test "each carrier complains of what happened to them" {
+  expect [9, 10, 11, 12, 13].map(place => mishap(late_at(10), place))
+    == [:nudged, :late, :piled_on(10), :piled_on(10), :nudged]
+  expect [0, 1, 3, 4].map(place => mishap(cramped(), place))
+    == [:hit_van, :piled_on_van, :piled_on_van, :nudged]
+  expect mishap(Attempt { ..tidy(), delays: [300; 40] }, 5) == :deafened
+}
+
+test "nobody blames a van or a carrier that wasn't in their pile-up" (
+  attempt: Attempt,
+  place: Place,
+) {
+  squashes = attempt.squashes()
+  match mishap(attempt, place) {
+    :hit_van | :piled_on_van => {
+      expect attempt.hits_van() and squashes[..place].all(is_flattened)
+    }
+    :piled_on(first) => {
+      expect attempt.is_late(first) and squashes[first..place].all(is_flattened)
+    }
+    else => { expect not quote(attempt, place).is_blank() }
+  }
+}
+
+test "quotes give the real neighbours and figures" {
+  expect accusations(late_at(10), 12, "Keith")
+    .has("I was the filling in a sandwich of Lil and Norma.")
+  expect excuses(late_at(10), 10).has("It was 1.5 seconds. People have no patience nowadays.")
+  expect grumbles(tidy(), 39).has("I was brushed by the dragon’s head. Brushed! At my age!")
+  expect grumbles(tidy(), 0).has("It’s 10 centimetres today. Where does it end?")
+}
+
+test "only those who end up in the fruit mention it" {
+  expect quote(late_at(10), 10).contains("apples")
+  expect grumbles(late_at(10), 30).has(quote(late_at(10), 30))
+}

@@ -17,6 +17,18 @@
 
 body { background: #3d3631; color: var(--ink); font-size: 1rem; line-height: 1.35 }
 h1, h2, h3, p, figure, blockquote { margin: 0 }
-h1, h2, h3 { font-weight: 700; line-height: 1; text-transform: uppercase }
+h1, h2, h3 { font-family: var(--font-heading); font-weight: 700; line-height: 1; text-transform: uppercase }
 h2 { font-size: 1.55rem }
 button { font-family: var(--font-heading); font-weight: 700; text-transform: uppercase }
+
+/* The pointer has to reach the dots under a quote. */
+#interview {
+  padding: 0.6rem;
+  border: 2px solid var(--ink);
+  background: var(--fresh-paper);
+  color: var(--ink);
+  box-shadow: 5px 5px 0 #211d1a59;
+  animation: none;
+  transition: none;
+  pointer-events: none;
+}

@@ -1,18 +1,85 @@
-// The halftone itself.
+// The halftone itself, which can be explored by mouse, finger or keys.
 import ./axes { Axes }
 import ./edition
-import ./halftone { dots_path, height, width }
+import ./geometry { Point }
+import ./halftone { Dot, dot_radius, dots_path, height, margin, width }
+import ./interview { Interview }
 import ./reader
 
+// A finger can't hover, so its quote stays up until something else is touched.
+var is_touching = false
+
+fn point(event: PointerEvent) {
+  reader.point_at(reader.layout.dot_at(Point { x: event.x, y: event.y } * (width / event.width)))
+}
+
+fn hover(event: PointerEvent) {
+  @is_touching = event.touch
+  if not event.touch { point(event) }
+}
+
+fn press_key(event: KeyEvent) {
+  if event.alt or event.ctrl or event.meta { return }
+  match event.key {
+    "ArrowUp" => reader.step(-1, 0)
+    "ArrowDown" => reader.step(1, 0)
+    "ArrowLeft" => reader.step(0, -1)
+    "ArrowRight" => reader.step(0, 1)
+    "PageUp" => reader.step(-20, 0)
+    "PageDown" => reader.step(20, 0)
+    "Escape" => reader.point_at(none)
+    else => return
+  }
+
+  event.prevent_default()
+}
+
+task put_quote_away {
+  run while reader.pointed is not none
+
+  await Window.wait_for_press_outside("#chart, #interview")
+  reader.point_at(none)
+}
+
 pub view Chart() {
-  <svg viewBox="0 0 {width} {height}" role="img" aria-label="The chart">
-    <Axes/>
-    <g class="dots">
-      for index, row in edition.rows key index {
-        <DotRow index={index} squashes={row.dots}/>
-      }
-    </g>
-  </svg>
+  <div
+    id="chart"
+    role="application"
+    tabindex="0"
+    aria-label="The chart. The arrow keys move from dot to dot."
+    on.pointerdown={@is_touching = event.touch}
+    on.pointermove={hover(event)}
+    on.pointerleave={if not @is_touching { reader.point_at(none) }}
+    on.blur={if not @is_touching { reader.point_at(none) }}
+    on.click={point(event)}
+    on.keydown={press_key(event)}
+  >
+    <svg viewBox="0 0 {width} {height}" aria-hidden="true">
+      <Axes/>
+      <g class="dots">
+        for index, row in edition.rows key index {
+          <DotRow index={index} squashes={row.dots}/>
+        }
+      </g>
+    </svg>
+    // The red ink has a plate of its own, so that moving the pointer doesn't repaint 8,000 dots.
+    <svg class="red-plate" viewBox="0 0 {width} {height}" aria-hidden="true">
+      if reader.pointed is some(dot) { <Highlight dot={dot}/> }
+    </svg>
+  </div>
+  <div aria-live="polite">
+    if reader.pointed is some(dot) { <Interview key={dot} dot={dot}/> }
+  </div>
+}
+
+view Highlight(dot: Dot) {
+  start = reader.layout.starts[dot.index]
+  centre = reader.layout.centre(dot)
+  squashes = edition.rows[dot.index].dots
+
+  <rect class="ribbon" x={margin - 5.0} y={start.y - 6.0} width={width - margin + 5.0} height="12"/>
+  <path d={dots_path(squashes)} transform="translate({start.x} {start.y})"/>
+  <circle id="ring" cx={centre.x} cy={centre.y} r={dot_radius(squashes[dot.place]) + 4.0}/>
 }
 
 // Rows keep their order in the document and are moved by a style, so that they can slide.

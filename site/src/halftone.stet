@@ -75,3 +75,32 @@ fn split_by_shouter(attempts: [Attempt], ranking: [Int]) -> List<List<Int>> {
 fn nudge(rank: Int) -> F64 {
   column_width / (if rank % 2 == 0 { -4.0 } else { 4.0 })
 }
+
+// One carrier in one attempt.
+pub data Dot { index: Int, place: Place }
+
+pub fn Layout.centre(self, dot: Dot) -> Point {
+  @starts[dot.index] + Point { x: column_x(dot.place) }
+}
+
+// The nearest dot, or none over a margin or a heading.
+pub fn Layout.dot_at(self, point: Point) -> Dot? {
+  if not @blocks.any(block => block.top <= point.y <= block.bottom) { return none }
+  if point.x < margin - column_width / 4.0 { return none }
+
+  nearest_in_rows = List.filled_by(@starts.size, index => {
+    column = (point.x - @starts[index].x) / column_width
+    Dot { index, place: column.floor().to_int_clamped(0, crew_size - 1) }
+  })
+
+  nearest_in_rows.min_by(dot => (@centre(dot) - point).length())
+}
+
+// Moves by rows as they're printed, and stops at the chart's edges.
+pub fn Layout.step(self, dot: Dot, down: Int, right: Int) -> Dot {
+  rank = @ranking.find(dot.index) else panic("every attempt has a row")
+  Dot {
+    index: @ranking[(rank + down).clamp(0, @ranking.size - 1)],
+    place: (dot.place + right).clamp(0, crew_size - 1),
+  }
+}

@@ -39,6 +39,10 @@ pub fn Order.reading(self, attempt: Attempt) -> Text {
   }
 }
 
-pub fn gap_text(gap: Gap) -> Text { "{(F64(gap) / F64(metre)).to_fixed(2)} m" }
+fn gap_text(gap: Gap) -> Text { "{(F64(gap) / F64(metre)).to_fixed(2)} m" }
 
-pub fn speed_text(speed: Speed) -> Text { "{(F64(speed) / 1000.0).to_fixed(2)} m/s" }
+fn speed_text(speed: Speed) -> Text { "{(F64(speed) / 1000.0).to_fixed(2)} m/s" }
+
+pub fn particulars(attempt: Attempt) -> Text {
+  "{gap_text(attempt.gap)} gap, {speed_text(attempt.speed)}, {attempt.shouter.in_passing} shouting"
+}

@@ -19,3 +19,15 @@ pub fn printed_row(tab: BrowserTab, index: Int) -> PrintedRow {
 pub fn printed_rows(tab: BrowserTab) -> List<PrintedRow> {
   List.filled_by(200, index => printed_row(tab, index)).sorted_by(row => row.y)
 }
+
+// Where a dot is printed, in pixels from the chart's corner.
+pub fn dot_position(tab: BrowserTab, index: Int, place: Int) -> (F64, F64) {
+  row = printed_row(tab, index)
+  scale = tab.bounding_box(css("#chart")).width / 780.0
+  ((row.x + 9.0 + 18.0 * F64(place)) * scale, row.y * scale)
+}
+
+pub fn point_at_dot(tab: BrowserTab, index: Int, place: Int) {
+  (x, y) = dot_position(tab, index, place)
+  tab.point_at(css("#chart"), x, y)
+}

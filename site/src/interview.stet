@@ -1,0 +1,38 @@
+// The cutting that appears beside a dot, with its carrier's portrait and quote.
+import widgets/floating
+import ./attempt { centimetre }
+import ./crew { name_of }
+import ./edition
+import ./halftone { Dot }
+import ./orders { particulars }
+import ./portrait { Portrait }
+import ./quotes { quote }
+
+table condition(centimetres: Int) -> Str {
+  0..=19   => "Nudged"
+  20..=50  => "Squeezed"
+  51..=150 => "Flattened"
+  else     => "Laminated"
+}
+
+pub view Interview(dot: Dot) {
+  attempt = edition.attempts[dot.index]
+  bib = attempt.line_up[dot.place]
+  squash = edition.rows[dot.index].dots[dot.place]
+
+  <floating.Panel
+    id="interview"
+    anchor={:element("#ring")}
+    placement={floating.Placement { align: :center, gap: 16 }}
+  >
+    <div class="cutting">
+      <Portrait bib={bib} squash={squash}/>
+      <div>
+        <h3>"{name_of(bib)}, bib {bib}"</h3>
+        <p class="squash">"{condition(squash / centimetre)} by {squash / centimetre} cm"</p>
+        <blockquote>"“{quote(attempt, dot.place)}”"</blockquote>
+      </div>
+      <p class="particulars">"Attempt {attempt.number}: {particulars(attempt)}"</p>
+    </div>
+  </floating.Panel>
+}

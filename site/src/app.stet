@@ -1,6 +1,8 @@
 // The front page of the local paper.
 import ./edition
 import ./picture { Picture }
+import ./reader
+import ./replay { Replay }
 
 view Page() {
   <div class="paper light">
@@ -14,6 +16,9 @@ view Page() {
       </hgroup>
       <div class="picture"><Picture/></div>
     </main>
+    if reader.replaying is some(index) {
+      <Replay key={index} attempt={edition.attempts[index]} on.close={reader.close_replay()}/>
+    }
   </div>
 }
 

@@ -18,6 +18,11 @@ fn hover(event: PointerEvent) {
   if not event.touch { point(event) }
 }
 
+fn click(event: PointerEvent) {
+  point(event)
+  if not @is_touching { reader.replay_pointed() }
+}
+
 fn press_key(event: KeyEvent) {
   if event.alt or event.ctrl or event.meta { return }
   match event.key {
@@ -27,6 +32,7 @@ fn press_key(event: KeyEvent) {
     "ArrowRight" => reader.step(0, 1)
     "PageUp" => reader.step(-20, 0)
     "PageDown" => reader.step(20, 0)
+    "Enter" | " " => reader.replay_pointed()
     "Escape" => reader.point_at(none)
     else => return
   }
@@ -46,12 +52,12 @@ pub view Chart() {
     id="chart"
     role="application"
     tabindex="0"
-    aria-label="The chart. The arrow keys move from dot to dot."
+    aria-label="The chart. The arrow keys move from dot to dot, and Enter replays a row."
     on.pointerdown={@is_touching = event.touch}
     on.pointermove={hover(event)}
     on.pointerleave={if not @is_touching { reader.point_at(none) }}
     on.blur={if not @is_touching { reader.point_at(none) }}
-    on.click={point(event)}
+    on.click={click(event)}
     on.keydown={press_key(event)}
   >
     <svg viewBox="0 0 {width} {height}" aria-hidden="true">
@@ -68,7 +74,9 @@ pub view Chart() {
     </svg>
   </div>
   <div aria-live="polite">
-    if reader.pointed is some(dot) { <Interview key={dot} dot={dot}/> }
+    if reader.pointed is some(dot) {
+      <Interview key={dot} dot={dot} has_button={@is_touching}/>
+    }
   </div>
 }
 

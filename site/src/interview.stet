@@ -7,6 +7,7 @@ import ./halftone { Dot }
 import ./orders { particulars }
 import ./portrait { Portrait }
 import ./quotes { quote }
+import ./reader
 
 table condition(centimetres: Int) -> Str {
   0..=19   => "Nudged"
@@ -15,7 +16,7 @@ table condition(centimetres: Int) -> Str {
   else     => "Laminated"
 }
 
-pub view Interview(dot: Dot) {
+pub view Interview(dot: Dot, has_button: Bool) {
   attempt = edition.attempts[dot.index]
   bib = attempt.line_up[dot.place]
   squash = edition.rows[dot.index].dots[dot.place]
@@ -33,6 +34,9 @@ pub view Interview(dot: Dot) {
         <blockquote>"“{quote(attempt, dot.place)}”"</blockquote>
       </div>
       <p class="particulars">"Attempt {attempt.number}: {particulars(attempt)}"</p>
+      if has_button {
+        <button class="primary" on.click={reader.replay(dot.index)}>"Replay this row"</button>
+      }
     </div>
   </floating.Panel>
 }

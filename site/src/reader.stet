@@ -8,6 +8,9 @@ pub live layout = Layout(edition.attempts, @order)
 
 pub var pointed: Dot? = none
 
+// Where the arrow keys start from, so that a replay doesn't lose the reader's place.
+var bookmark: Dot? = none
+
 pub fn sort_by(chosen: Order) {
   @order = chosen
   @pointed = none
@@ -15,11 +18,26 @@ pub fn sort_by(chosen: Order) {
 
 pub fn point_at(dot: Dot?) { @pointed = dot }
 
-// The first step lands on the top left dot.
+// The first step lands on the bookmark, or else on the top left dot.
 pub fn step(down: Int, right: Int) {
   @pointed = if @pointed is some(dot) {
     @layout.step(dot, down, right)
   } else {
-    Dot { index: @layout.ranking[0], place: 0 }
+    @bookmark else Dot { index: @layout.ranking[0], place: 0 }
   }
 }
+
+// The index of the attempt whose row has been taken off the page.
+pub var replaying: Int? = none
+
+pub fn replay(index: Int) {
+  @replaying = index
+  @bookmark = @pointed
+  @pointed = none
+}
+
+pub fn replay_pointed() {
+  if @pointed is some(dot) { replay(dot.index) }
+}
+
+pub fn close_replay() { @replaying = none }

@@ -31,3 +31,9 @@ pub fn point_at_dot(tab: BrowserTab, index: Int, place: Int) {
   (x, y) = dot_position(tab, index, place)
   tab.point_at(css("#chart"), x, y)
 }
+
+pub fn click_row(tab: BrowserTab, index: Int) {
+  point_at_dot(tab, index, 20)
+  tab.pointer_down()
+  tab.pointer_up()
+}

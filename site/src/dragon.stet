@@ -1,0 +1,96 @@
+// The dragon as it's drawn from above, in centimetres. Each carrier wears their dot from the chart.
+import ./attempt { Attempt, Time }
+import ./buckle { pose }
+import ./geometry { Point }
+import ./halftone { dot_radius }
+import ./stall { body_reach }
+
+const dot_scale = 4.2
+const half_width = F64(body_reach) - 6.0
+
+// The hoop that one carrier holds. `facing` has a length of 1, and points toward the head.
+type Rib { centre: Point, facing: Point }
+
+fn Rib.end(self, side: F64) -> Text {
+  (@centre + Point { x: -@facing.y, y: @facing.x } * (side * half_width)).pair()
+}
+
+fn Rib.transform(self) -> Text {
+  "translate({@centre.pair()}) rotate({@facing.degrees().round()})"
+}
+
+// A rib faces along the line between carriers two places off, since nearer ones zigzag.
+fn ribs_of(attempt: Attempt, time: Time) -> List<Rib> {
+  centres = pose(attempt, time).map(spot => spot.point())
+  List.filled_by(centres.size, place => {
+    behind = centres[if place < 2 { place } else { place - 2 }]
+    ahead = centres.get(place + 2) else centres[place]
+    along = Point { x: ahead.x - behind.x, y: (ahead.y - behind.y) * 0.6 }
+    Rib { centre: centres[place], facing: along / along.length() }
+  })
+}
+
+pub view Dragon(attempt: Attempt, time: Time) {
+  live ribs = ribs_of(attempt, time)
+  live carriers = attempt.at(time)
+
+  <g class="dragon">
+    for place, rib in @ribs key place { <Feet rib={rib}/> }
+    <Tail rib={@ribs[0]}/>
+    for place in 1..@ribs.size {
+      (a, b) = (@ribs[place - 1], @ribs[place])
+      <path
+        class="pleat"
+        class.shaded={place % 2 == 0}
+        d="M {a.end(-1.0)} L {b.end(-1.0)} L {b.end(1.0)} L {a.end(1.0)} Z"
+      />
+    }
+    <Head rib={@ribs[@ribs.size - 1]}/>
+    <g class="carriers">
+      for place, rib in @ribs key place {
+        <g transform={rib.transform()}>
+          <path class="gold" d="M 0 -84 L 9 -60 L 5 0 L 9 60 L 0 84 L -9 60 L -5 0 L -9 -60 Z"/>
+          <circle class="dot" r={(dot_radius(@carriers[place].squash) * dot_scale).round_to(2)}/>
+        </g>
+      }
+    </g>
+  </g>
+}
+
+// The stride goes by distance, so feet stop when their owner does.
+view Feet(rib: Rib) {
+  stride = (rib.centre.x / 11.0).sin() * 16.0
+
+  <g class="ink" transform={rib.transform()}>
+    <ellipse cx={28.0 + stride} cy="-69" rx="16" ry="8"/>
+    <ellipse cx={28.0 - stride} cy="69" rx="16" ry="8"/>
+  </g>
+}
+
+// The tail is drawn 2 m long, and crumples to fit the room that the van leaves it.
+view Tail(rib: Rib) {
+  <g class="tail" transform="{rib.transform()} scale({min(rib.centre.x / 200.0, 1.0)} 1)">
+    <path class="pleat" d="M 0 -64 C -60 -64 -80 14 -146 -8 V 10 C -90 46 -60 64 0 64 Z"/>
+    <path class="gold" d="M -200 0 Q -160 -14 -128 -46 Q -146 0 -128 46 Q -160 14 -200 0 Z"/>
+  </g>
+}
+
+view Head(rib: Rib) {
+  <g class="head" transform={rib.transform()}>
+    <path
+      class="flame"
+      d="M 170 -24 Q 220 -62 262 -40 Q 236 -34 230 -18 Q 270 -26 296 4 Q 256 2 236 20 Q 254 26 260 46 Q 210 54 170 24 Z"
+    />
+    for side in [-1, 1] {
+      <g transform="scale(1 {side})">
+        <path class="mane" d="M 90 -70 L 62 -126 L 48 -98 L 12 -128 L 14 -92 L -22 -96 L 10 -50 Z"/>
+        <path class="pleat" d="M 8 1 C -4 -100 84 -106 112 -56 C 150 -46 196 -80 192 1"/>
+        <path class="gold" d="M 52 -44 Q 10 -40 -44 -84 Q 4 -68 48 -70 Z"/>
+        <circle class="eye" cx="88" cy="-36" r="25"/>
+        <circle class="ink" cx="78" cy="-40" r="9"/>
+        <ellipse class="ink" cx="168" cy="-24" rx="6" ry="9"/>
+        <path d="M 126 0 q 0 -16 6 -28 M 142 0 q 0 -12 4 -22"/>
+      </g>
+    }
+  </g>
+}

@@ -1,0 +1,51 @@
+// The replay's timing and commentary.
+import ./attempt { Attempt, Time, centimetre, is_flattened, metre, tail_room }
+import ./crew { Place, crew_size, name_of }
+import ./stall { knocks }
+
+// The slider moves by this many milliseconds, so the film begins and ends on a multiple of it.
+pub const notch = 50
+
+// Nothing happens in the first two metres, so the film skips them.
+pub fn first_frame(attempt: Attempt) -> Time { (2 * metre / attempt.speed).round_down(notch) }
+
+// It runs on a little, for the fruit to stop rolling.
+pub fn last_frame(attempt: Attempt) -> Time { attempt.duration().round_up(notch) + 1500 }
+
+// Who has heard the shout and hasn't yet passed it on.
+pub fn messenger(attempt: Attempt, time: Time) -> Place? {
+  for place in 0..crew_size {
+    if attempt.heard_at(place) <= time < attempt.heard_at(place + 1) { return place }
+  }
+
+  none
+}
+
+pub fn commentary(attempt: Attempt, time: Time) -> Text {
+  if time >= attempt.duration() { return "The dragon has stopped." }
+  place = messenger(attempt, time) else {
+    is_in_van = attempt.at(time)[0].position == tail_room
+    return if is_in_van { "That was the van. Nobody has said stop." } else { "All is going well." }
+  }
+
+  if attempt.is_late(place) {
+    "{name_of(attempt.line_up[place])} has stopped, and is keeping it quiet."
+  } else {
+    "The word goes down the dragon."
+  }
+}
+
+// The figures under the replay, each with its label.
+pub fn damage_report(attempt: Attempt) -> List<(Text, Text)> {
+  squashes = attempt.squashes()
+  worst = squashes.max() else panic("the crew isn't empty")
+  victim = attempt.line_up[squashes.find(worst) else panic("somebody had the worst of it")]
+  seconds = F64(attempt.duration() - attempt.shouted_at()) / 1000.0
+  [
+    ("“Stop!” took", "{seconds.to_fixed(1)} seconds"),
+    ("Flattened", squashes.count(is_flattened).with_noun("carrier", "carriers")),
+    ("Worst off", "{name_of(victim)}, {worst / centimetre} cm"),
+    ("Fruit upset", knocks(attempt).size.with_noun("crate", "crates")),
+    ("The van", if attempt.hits_van() { "Dented" } else { "Spared" }),
+  ]
+}

@@ -1,0 +1,19 @@
+import ./samples { cramped, late_at }
+
+test "the commentary follows the shout" {
+  expect [3999, 4000, 5000, 6499, 6500, 9400].map(time => commentary(late_at(10), time)) == [
+    "All is going well.",
+    "The word goes down the dragon.",
+    "Keith Dimmock has stopped, and is keeping it quiet.",
+    "Keith Dimmock has stopped, and is keeping it quiet.",
+    "The word goes down the dragon.",
+    "The dragon has stopped.",
+  ]
+  expect commentary(cramped(), 5000) == "That was the van. Nobody has said stop."
+}
+
+test "the report adds up the damage" {
+  expect damage_report(late_at(10)).map(line => line.1)
+    == ["5.4 seconds", "3 carriers", "Keith Dimmock, 150 cm", "2 crates", "Spared"]
+  expect damage_report(cramped())[4].1 == "Dented"
+}

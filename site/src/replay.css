@@ -1,0 +1,32 @@
+.replay {
+  width: min(80rem, 96vw);
+  max-width: none;
+  max-height: 96dvh;
+  padding: clamp(0.6rem, 1.5vw, 1.1rem);
+  border: 2px solid var(--ink);
+  background: var(--fresh-paper);
+  color: var(--ink);
+}
+.replay[open] { display: grid; gap: 0.7rem }
+.replay > * { margin: 0 }
+.replay::backdrop { background: #211d1a99; backdrop-filter: none }
+
+header { display: flex; flex-wrap: wrap; align-items: center; justify-content: space-between; gap: 0.3rem 1rem }
+header h2 { flex: none; margin: 0; font-size: 2.1rem }
+header p { flex: 1; font-style: italic }
+.frame { border: 2px solid var(--ink) }
+
+.controls { display: flex; flex-wrap: wrap; align-items: center; gap: 0.5rem 1rem }
+.controls button { width: 6.5rem }
+.controls input { flex: 1 1 9rem; width: auto; min-width: 0 }
+.controls p { flex: 0 1 28rem; font-size: 1.1rem; font-style: italic }
+
+dl { display: flex; flex-wrap: wrap; gap: 0.4rem 1.2rem; padding-top: 0.5rem; border-top: 4px double }
+dl div { flex: auto }
+dt { color: var(--faded-ink); font-size: 0.85rem }
+dd { margin: 0; font: 700 clamp(1rem, 2vw, 1.35rem) var(--font-heading) }
+
+@media (max-width: 44rem) {
+  header p { flex-basis: 100%; order: 1 }
+  .controls p { min-height: 2lh }
+}

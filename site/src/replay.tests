@@ -1,0 +1,93 @@
+import test_tabs { BrowserTab, css, open_blank_tab, open_tab, wait }
+import ./day { Day }
+import ./reading { click_row, numbers_in, printed_row }
+
+with test_tabs
+
+fn open_replay(index: Int) -> BrowserTab {
+  tab = open_tab("/")
+  tab.set_frame_rate(4)
+  click_row(tab, index)
+  tab
+}
+
+fn drawn_spots(tab: BrowserTab) -> List<List<F64>> {
+  List.filled_by(
+    40,
+    place => numbers_in(
+      tab.attribute(css(".carriers > :nth-child({place + 1})"), "transform") else ""
+    ),
+  )
+}
+
+test "a replay ends with the dots that its row has in the chart" {
+  set_time_limit(120s)
+  tab = open_tab("/")
+  tab.set_frame_rate(4)
+  tab.click("Speed")
+  printed = printed_row(tab, 41)
+  click_row(tab, 41)
+  expect tab.texts(css("dialog h2")) == ["Attempt 42"]
+  wait(25s)
+  expect tab.is_visible("The dragon has stopped.")
+  for place, radius in printed.radii {
+    worn = tab.attribute(css(".carriers > :nth-child({place + 1}) .dot"), "r") else ""
+    expect (numbers_in(worn)[0] / 4.2).is_near(radius, 0.01)
+  }
+
+  expect tab.texts(css("dialog dd")) == damage_report(Day(1974).attempts[41]).map(line => line.1)
+  tab.click("Again")
+  expect tab.is_visible("All is going well.") and tab.is_visible("Pause")
+}
+
+test "the slider pauses the film at the simulated moment, with the dragon in one piece" {
+  tab = open_replay(30)
+  wait(3s)
+  tab.type("Moment", "9000")
+  wait(2s)
+  expect tab.is_visible("Play")
+  spots = drawn_spots(tab)
+  expect spots.map(spot => spot[0])
+    == Day(1974).attempts[30].at(9000).map(carrier => F64(carrier.position / 10_000))
+  for i in 1..40 {
+    expect (spots[i][0] - spots[i - 1][0]).hypot(spots[i][1] - spots[i - 1][1]) <= 115.0
+  }
+
+  expect tab.count(css(".dragon > .pleat")) == 39
+}
+
+test "a replay that's paused and closed leaves nothing behind for the next" {
+  tab = open_replay(3)
+  wait(8s)
+  tab.click("Pause")
+  paused_at = tab.value("Moment")
+  wait(1s)
+  expect tab.value("Moment") == paused_at
+  tab.click("Stick it back")
+  expect tab.count(css("dialog")) == 0
+  click_row(tab, 4)
+  expect tab.is_visible("Attempt 5")
+    and tab.is_visible("All is going well.")
+    and tab.is_visible("Pause")
+}
+
+test "the keys open a replay, and go on from the same dot afterward" {
+  tab = open_tab("/")
+  tab.focus(css("#chart"))
+  for key in ["enter", "down", "down", "down", "enter"] { tab.press(key) }
+  expect tab.texts(css("dialog h2")) == ["Attempt 3"]
+  tab.press("escape")
+  tab.press("down")
+  expect tab.has_text(css(".particulars"), "Attempt 3:")
+}
+
+test "a finger gets the quote first, and then a button for the replay" {
+  tab = open_blank_tab()
+  tab.add_touch_screen()
+  tab.visit("/")
+  tab.tap(css("#chart"))
+  expect tab.count(css("dialog")) == 0
+  title = tab.texts(css(".particulars"))[0]
+  tab.tap("Replay this row")
+  expect tab.texts(css("dialog h2")) == [title.cut(':').0]
+}

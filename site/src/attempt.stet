@@ -49,6 +49,9 @@ pub fn is_flattened(squash: Int) -> Bool { squash > slack }
 
 pub fn Attempt.is_late(self, place: Place) -> Bool { @delays[place] >= shortest_late }
 
+// Only the band holds a prompt carrier up for this long.
+pub fn Attempt.is_deafened(self, place: Place) -> Bool { 180 <= @delays[place] <= longest_prompt }
+
 // The shouter watches the nose clear the front van. In a short gap, that's too late for the tail.
 pub fn Attempt.shouted_at(self) -> Int {
   claim 0 <= result <= 20_000

@@ -70,5 +70,6 @@ fn bulge(carriers: [Carrier], place: Int) -> F64 {
     push += overflow * F64(4 - (other - place).abs()) / 3.0
   }
 
-  widest_bulge * push / (push + 1.0)
+  // The very end stays put, since it's wedged against the van.
+  ease(F64(place), -0.5, 3.0) * widest_bulge * push / (push + 1.0)
 }

@@ -21,6 +21,12 @@ pub fn messenger(attempt: Attempt, time: Time) -> Place? {
   none
 }
 
+// The band stands beside the carriers whom it drowns out.
+pub fn band_position(attempt: Attempt) -> Int? {
+  deafened = List.filled_by(crew_size, place => place).filter(place => attempt.is_deafened(place))
+  attempt.at(attempt.duration())[try deafened.get(deafened.size / 2)].position
+}
+
 pub fn commentary(attempt: Attempt, time: Time) -> Text {
   if time >= attempt.duration() { return "The dragon has stopped." }
   place = messenger(attempt, time) else {

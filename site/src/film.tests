@@ -17,3 +17,10 @@ test "the report adds up the damage" {
     == ["5.4 seconds", "3 carriers", "Keith Dimmock, 150 cm", "2 crates", "Spared"]
   expect damage_report(cramped())[4].1 == "Dented"
 }
+
+test "the band is drawn only where somebody is deafened" {
+  var attempt = late_at(30)
+  expect band_position(attempt) is none
+  attempt.delays[10] = 300
+  expect band_position(attempt) == 890 * centimetre
+}

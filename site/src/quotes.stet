@@ -5,16 +5,13 @@ import ./buckle { pose }
 import ./crew { Place, crew_size, first_name_of }
 import ./stall { fruit_at }
 
-// Only the band holds a prompt carrier up for this many milliseconds.
-const deafened_delay = 180
-
 type Mishap = nudged | deafened | late | hit_van | piled_on_van | piled_on(latecomer: Place)
 
 fn mishap(attempt: Attempt, place: Place) -> Mishap {
   squashes = attempt.squashes()
   if attempt.is_late(place) { return :late }
   if not is_flattened(squashes[place]) {
-    return if attempt.delays[place] >= deafened_delay { :deafened } else { :nudged }
+    return if attempt.is_deafened(place) { :deafened } else { :nudged }
   }
 
   // Nobody is flattened without a cause, so the pile-up leads back to a latecomer or to the van.

@@ -56,6 +56,18 @@ test "the slider pauses the film at the simulated moment, with the dragon in one
   expect tab.count(css(".dragon > .pleat")) == 39
 }
 
+test "the vans are as far apart as the heading says, and the fruit spills as reported" {
+  tab = open_replay(22)
+  gap = numbers_in(tab.texts(css("dialog header p"))[0])[0]
+  van = numbers_in(tab.attribute(css("#front-van"), "transform") else "")[0]
+  expect van == (gap * 100.0).round()
+  expect tab.count(css(".crate.upset")) == 0
+  wait(25s)
+  expect tab.is_visible("{tab.count(css(".crate.upset"))} crates")
+  tab.click("Again")
+  expect tab.count(css(".crate.upset")) == 0
+}
+
 test "a replay that's paused and closed leaves nothing behind for the next" {
   tab = open_replay(3)
   wait(8s)

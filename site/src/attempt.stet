@@ -110,7 +110,8 @@ pub fn Attempt.at(self, time: Time) -> List<Carrier> {
 // How hard each carrier has been squashed by the end. This is the attempt's row of the chart.
 pub fn Attempt.squashes(self) -> List<Int> { @at(@duration()).map(carrier => carrier.squash) }
 
-pub fn Attempt.hits_van(self) -> Bool { @at(@duration())[0].position == tail_room }
+pub fn Attempt.is_in_van(self, time: Time) -> Bool { @at(time)[0].position == tail_room }
+pub fn Attempt.hits_van(self) -> Bool { @is_in_van(@duration()) }
 
 // By the end, each carrier has had their own delay's worth, and whatever the last had no room for.
 pub proof fn squash_carries_over(attempt: Attempt, place: Place) {

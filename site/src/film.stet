@@ -1,5 +1,5 @@
 // The replay's timing and commentary.
-import ./attempt { Attempt, Time, centimetre, is_flattened, metre, tail_room }
+import ./attempt { Attempt, Time, centimetre, is_flattened, metre }
 import ./crew { Place, crew_size, name_of }
 import ./stall { knocks }
 
@@ -30,8 +30,11 @@ pub fn band_position(attempt: Attempt) -> Int? {
 pub fn commentary(attempt: Attempt, time: Time) -> Text {
   if time >= attempt.duration() { return "The dragon has stopped." }
   place = messenger(attempt, time) else {
-    is_in_van = attempt.at(time)[0].position == tail_room
-    return if is_in_van { "That was the van. Nobody has said stop." } else { "All is going well." }
+    return if attempt.is_in_van(time) {
+      "That was the van. Nobody has said stop."
+    } else {
+      "All is going well."
+    }
   }
 
   if attempt.is_late(place) {

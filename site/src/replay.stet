@@ -2,6 +2,7 @@
 import icons { Icon }
 import widgets/dialog
 import ./attempt { Attempt, Time }
+import ./camera { close_up_width, shot_at, wide_shot }
 import ./film { commentary, damage_report, first_frame, last_frame, notch }
 import ./orders { particulars }
 import ./street { Street }
@@ -12,6 +13,9 @@ const longest_frame = 250
 pub view Replay(attempt: Attempt, on.close) {
   var time: Time = first_frame(attempt)
   var is_playing = true
+  var is_calm = Window.matches_media("(prefers-reduced-motion: reduce)")
+  var close_up = close_up_width(Window.size().0)
+  live shot = if @is_calm { wide_shot } else { shot_at(attempt, @time, @close_up) }
   live is_over = @time >= last_frame(attempt)
 
   task roll {
@@ -43,7 +47,7 @@ pub view Replay(attempt: Attempt, on.close) {
       <p>{particulars(attempt)}</p>
       <button on.click={on.close()}><Icon name={icons.x}/>"Stick it back"</button>
     </header>
-    <div class="frame"><Street attempt={attempt} time={@time}/></div>
+    <div class="frame"><Street attempt={attempt} time={@time} shot={@shot}/></div>
     <div class="controls">
       <button class="primary" autofocus on.click={play_or_pause()}>
         if @is_playing {

@@ -68,6 +68,19 @@ test "the vans are as far apart as the heading says, and the fruit spills as rep
   expect tab.count(css(".crate.upset")) == 0
 }
 
+test "the balloons show the shout setting off, and sticking at the late carrier" {
+  attempt = Day(1974).attempts[0]
+  late = attempt.delays.find_where(delay => delay >= 900) else panic("nobody was late")
+  tab = open_replay(0)
+  wait(3s)
+  expect tab.texts(css(".balloon")) == ["Back a bit…"]
+  tab.type("Moment", "{attempt.shouted_at().round_up(50)}")
+  expect tab.texts(css(".balloon")) == [attempt.shouter.cry, "Stop!"]
+  tab.type("Moment", "{attempt.heard_at(late).round_up(50)}")
+  expect tab.texts(css(".balloon")).last() == "Um…"
+  expect tab.is_visible("Una Doyle has stopped, and is keeping it quiet.")
+}
+
 test "a replay that's paused and closed leaves nothing behind for the next" {
   tab = open_replay(3)
   wait(8s)

@@ -1,1 +1,5 @@
 #street { display: block; width: 100%; height: clamp(11rem, 50dvh, min(30rem, 72vw)); background: #cfc7b4 }
+.crunch, .balloon path { stroke: var(--ink); stroke-width: 5; stroke-linejoin: round }
+.crunch { fill: #ffe45c }
+.balloon path { fill: white }
+.balloon text { font: 700 66px var(--font-heading); text-anchor: middle }

@@ -1,13 +1,51 @@
 // One moment of an attempt, seen from above. Its units are centimetres.
 import ./attempt { Attempt, Time }
+import ./buckle { pose }
+import ./camera { Shot }
 import ./dragon { Dragon }
+import ./film { messenger }
+import ./geometry { Point }
 import ./greengrocer { Stall }
-import ./scenery { Scenery }
+import ./scenery { Scenery, shouter_spot }
 
-pub view Street(attempt: Attempt, time: Time) {
-  <svg id="street" viewBox="-600 -41 4600 2" role="img" aria-label="The dragon from above">
+pub view Street(attempt: Attempt, time: Time, shot: Shot) {
+  <svg id="street" viewBox={shot.view_box()} role="img" aria-label="The dragon from above">
     <Scenery attempt={attempt}/>
     <Stall attempt={attempt} time={time}/>
+    if attempt.is_in_van(time) {
+      <path
+        class="crunch"
+        d="M 0 -92 l 14 52 l 50 -28 l -26 50 l 48 20 l -50 18 l 24 52 l -46 -30 l -16 50 l -14 -52 l -50 26 l 26 -48 l -46 -20 l 50 -16 l -24 -52 l 46 30 Z"
+      />
+    }
     <Dragon attempt={attempt} time={time}/>
+    <Voices attempt={attempt} time={time}/>
   </svg>
+}
+
+view Voices(attempt: Attempt, time: Time) {
+  since_shout = time - attempt.shouted_at()
+
+  if since_shout < 2500 {
+    <Balloon
+      speaker={shouter_spot}
+      words={if since_shout < 0 { "Back a bit…" } else { attempt.shouter.cry }}
+    />
+  }
+  if messenger(attempt, time) is some(place) {
+    is_dawdling = attempt.is_late(place) and time < attempt.heard_at(place + 1) - 200
+    <Balloon
+      speaker={pose(attempt, time)[place].point()}
+      words={if is_dawdling { "Um…" } else { "Stop!" }}
+    />
+  }
+}
+
+view Balloon(speaker: Point, words: Str) {
+  half = 40 + words.char_count() * 14
+
+  <g class="balloon" transform="translate({speaker.pair()})">
+    <path d="M 0 -40 L -12 -110 H {-half} V -210 H {half} V -110 H 30 Z"/>
+    <text y="-140" textLength={2 * half - 60} lengthAdjust="spacingAndGlyphs">{words}</text>
+  </g>
 }

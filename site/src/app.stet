@@ -17,7 +17,7 @@ view Page() {
       <div class="picture"><Picture/></div>
     </main>
     if reader.replaying is some(index) {
-      <Replay key={index} attempt={edition.attempts[index]} on.close={reader.close_replay()}/>
+      <Replay key={index} index={index} on.close={reader.close_replay()}/>
     }
   </div>
 }

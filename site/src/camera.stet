@@ -1,7 +1,7 @@
 // The replay's camera starts wide, closes in to follow the shout, and pulls back at the end.
 import ./attempt { Attempt, Time, centimetre }
 import ./film { first_frame, last_frame }
-import ./geometry { ease }
+import ./geometry { Point, ease }
 
 // The stretch of street that's in view, in centimetres.
 pub data Shot { left: F64, width: F64 }
@@ -10,6 +10,9 @@ pub Shot is vector
 pub const wide_shot = Shot { left: -580.0, width: 4640.0 }
 
 const middle_y = -40.0
+
+// The point that's shown halfway down the frame's left edge.
+pub fn Shot.left_edge(self) -> Point { Point { x: @left, y: middle_y } }
 
 // The box is a sliver, so the width sets the scale, and the frame shows as much height as it has.
 pub fn Shot.view_box(self) -> Text {

@@ -8,3 +8,4 @@ svg { display: block; width: 100%; overflow: visible; fill: var(--ink) }
 .red-plate { position: absolute; inset: 0; fill: var(--red); pointer-events: none; will-change: transform }
 .ribbon { fill: var(--fresh-paper); opacity: 0.92 }
 #ring { fill: none; stroke: var(--red); stroke-width: 2 }
+.dots .peeled { visibility: hidden }

@@ -96,6 +96,7 @@ view DotRow(index: Int, squashes: [Int]) {
 
   <path
     d={dots_path(squashes)}
+    class.peeled={reader.replaying == index}
     style.translate="{@start.x}px {@start.y}px"
     style.transition-delay="{index * 2}ms"
   />

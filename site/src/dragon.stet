@@ -1,11 +1,11 @@
 // The dragon as it's drawn from above, in centimetres. Each carrier wears their dot from the chart.
 import ./attempt { Attempt, Time }
 import ./buckle { pose }
-import ./geometry { Point }
+import ./geometry { Point, ease }
 import ./halftone { dot_radius }
 import ./stall { body_reach }
 
-const dot_scale = 4.2
+pub const dot_scale = 4.2
 const half_width = F64(body_reach) - 6.0
 
 // The hoop that one carrier holds. `facing` has a length of 1, and points toward the head.
@@ -30,26 +30,33 @@ fn ribs_of(attempt: Attempt, time: Time) -> List<Rib> {
   })
 }
 
-pub view Dragon(attempt: Attempt, time: Time) {
+// As `growth` goes from 0 to 1, a line of dots fills out, and then sprouts a head and a tail.
+pub view Dragon(attempt: Attempt, time: Time, growth: F64) {
+  live girth = ease(growth, 0.0, 0.5)
+  live ends = ease(growth, 0.35, 1.0)
   live ribs = ribs_of(attempt, time)
   live carriers = attempt.at(time)
 
-  <g class="dragon">
-    for place, rib in @ribs key place { <Feet rib={rib}/> }
-    <Tail rib={@ribs[0]}/>
+  <g class="dragon" opacity={if growth > 0.0 { 1 } else { 0 }}>
+    for place, rib in @ribs key place { <Feet rib={rib} size={@girth}/> }
+    <Tail rib={@ribs[0]} size={@ends}/>
     for place in 1..@ribs.size {
       (a, b) = (@ribs[place - 1], @ribs[place])
       <path
         class="pleat"
         class.shaded={place % 2 == 0}
-        d="M {a.end(-1.0)} L {b.end(-1.0)} L {b.end(1.0)} L {a.end(1.0)} Z"
+        d="M {a.end(-@girth)} L {b.end(-@girth)} L {b.end(@girth)} L {a.end(@girth)} Z"
       />
     }
-    <Head rib={@ribs[@ribs.size - 1]}/>
+    <Head rib={@ribs[@ribs.size - 1]} size={@ends}/>
     <g class="carriers">
       for place, rib in @ribs key place {
         <g transform={rib.transform()}>
-          <path class="gold" d="M 0 -84 L 9 -60 L 5 0 L 9 60 L 0 84 L -9 60 L -5 0 L -9 -60 Z"/>
+          <path
+            class="gold"
+            transform="scale({@girth})"
+            d="M 0 -84 L 9 -60 L 5 0 L 9 60 L 0 84 L -9 60 L -5 0 L -9 -60 Z"
+          />
           <circle class="dot" r={(dot_radius(@carriers[place].squash) * dot_scale).round_to(2)}/>
         </g>
       }
@@ -58,25 +65,25 @@ pub view Dragon(attempt: Attempt, time: Time) {
 }
 
 // The stride goes by distance, so feet stop when their owner does.
-view Feet(rib: Rib) {
+view Feet(rib: Rib, size: F64) {
   stride = (rib.centre.x / 11.0).sin() * 16.0
 
-  <g class="ink" transform={rib.transform()}>
+  <g class="ink" transform="{rib.transform()} scale({size})">
     <ellipse cx={28.0 + stride} cy="-69" rx="16" ry="8"/>
     <ellipse cx={28.0 - stride} cy="69" rx="16" ry="8"/>
   </g>
 }
 
 // The tail is drawn 2 m long, and crumples to fit the room that the van leaves it.
-view Tail(rib: Rib) {
-  <g class="tail" transform="{rib.transform()} scale({min(rib.centre.x / 200.0, 1.0)} 1)">
+view Tail(rib: Rib, size: F64) {
+  <g class="tail" transform="{rib.transform()} scale({min(rib.centre.x / 200.0, size)} {size})">
     <path class="pleat" d="M 0 -64 C -60 -64 -80 14 -146 -8 V 10 C -90 46 -60 64 0 64 Z"/>
     <path class="gold" d="M -200 0 Q -160 -14 -128 -46 Q -146 0 -128 46 Q -160 14 -200 0 Z"/>
   </g>
 }
 
-view Head(rib: Rib) {
-  <g class="head" transform={rib.transform()}>
+view Head(rib: Rib, size: F64) {
+  <g class="head" transform="{rib.transform()} scale({size})">
     <path
       class="flame"
       d="M 170 -24 Q 220 -62 262 -40 Q 236 -34 230 -18 Q 270 -26 296 4 Q 256 2 236 20 Q 254 26 260 46 Q 210 54 170 24 Z"

@@ -1,15 +1,19 @@
+/* --shown rises from 0% once the row has been seen to leave the page. */
 .replay {
   width: min(80rem, 96vw);
   max-width: none;
   max-height: 96dvh;
   padding: clamp(0.6rem, 1.5vw, 1.1rem);
-  border: 2px solid var(--ink);
-  background: var(--fresh-paper);
+  border: 0;
+  background: rgb(255 251 239 / var(--shown));
   color: var(--ink);
+  box-shadow: none;
+  animation: none;
+  transition: none;
 }
 .replay[open] { display: grid; gap: 0.7rem }
-.replay > * { margin: 0 }
-.replay::backdrop { background: #211d1a99; backdrop-filter: none }
+.replay > * { margin: 0; opacity: var(--shown) }
+.replay::backdrop { background: #211d1a99; opacity: var(--shown); backdrop-filter: none; animation: none; transition: none }
 
 header { display: flex; flex-wrap: wrap; align-items: center; justify-content: space-between; gap: 0.3rem 1rem }
 header h2 { flex: none; margin: 0; font-size: 2.1rem }

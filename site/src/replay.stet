@@ -3,30 +3,75 @@ import icons { Icon }
 import widgets/dialog
 import ./attempt { Attempt, Time }
 import ./camera { close_up_width, shot_at, wide_shot }
+import ./edition
 import ./film { commentary, damage_report, first_frame, last_frame, notch }
+import ./geometry { ease }
 import ./orders { particulars }
+import ./peel { Flight }
 import ./street { Street }
+import ./strip { Strip, plan_flight }
 
-// A hidden tab gets no frames, so a long wait for one counts as this many milliseconds.
-const longest_frame = 250
+// The row lands, and has grown into a dragon, this many milliseconds after it's clicked.
+const lands_at = 1500
+const grown_at = 2300
 
-pub view Replay(attempt: Attempt, on.close) {
-  var time: Time = first_frame(attempt)
-  var is_playing = true
+// Waits for a frame, and returns the milliseconds since the `last` one. A hidden tab gets no
+// frames, so a long wait counts as a short one.
+fn next_frame(edit last: F64) -> Int {
+  now = await Window.next_frame()
+  (now.round() - replace(edit last, now).round()).to_int_clamped(0, 250)
+}
+
+pub view Replay(index: Int, on.close) {
   var is_calm = Window.matches_media("(prefers-reduced-motion: reduce)")
   var close_up = close_up_width(Window.size().0)
-  live shot = if @is_calm { wide_shot } else { shot_at(attempt, @time, @close_up) }
+  var flight: Flight? = none
+  var age = if @is_calm { grown_at } else { 0 }
+  var time: Time = first_frame(edition.attempts[index])
+  live attempt = edition.attempts[index]
+  live growth = ease(F64(@age), F64(lands_at), F64(grown_at))
+  live shot = if @is_calm { wide_shot } else { shot_at(@attempt, @time, @close_up) }
+
+  task peel_off {
+    var last = await Window.next_frame()
+    @flight = plan_flight(index)
+    while @age < grown_at {
+      elapsed = await next_frame(edit last)
+      @age += elapsed
+    }
+  }
+
+  <dialog.Dialog
+    class="replay"
+    style.--shown="{ease(F64(@age), 600.0, 1300.0) * 100.0}%"
+    aria-label="Replay of attempt {@attempt.number}"
+    on.close={on.close()}
+  >
+    <header>
+      <h2>"Attempt {@attempt.number}"</h2>
+      <p>{particulars(@attempt)}</p>
+      <button on.click={on.close()}><Icon name={icons.x}/>"Stick it back"</button>
+    </header>
+    <div class="frame"><Street attempt={@attempt} time={@time} shot={@shot} growth={@growth}/></div>
+    <Controls attempt={@attempt} time={edit @time} is_ready={@age >= grown_at}/>
+    <Damage attempt={@attempt}/>
+    if @age < grown_at and @flight is some(flight) {
+      <Strip blots={flight.at(F64(@age) / F64(lands_at))} opacity={1.0 - ease(@growth, 0.0, 0.3)}/>
+    }
+  </dialog.Dialog>
+}
+
+view Controls(attempt: Attempt, edit time: Time, is_ready: Bool) {
+  var is_playing = true
   live is_over = @time >= last_frame(attempt)
 
   task roll {
-    run while @is_playing
+    run while @is_playing and is_ready
 
     var last = await Window.next_frame()
     while not @is_over {
-      now = await Window.next_frame()
-      elapsed = (now.round() - last.round()).to_int_clamped(0, longest_frame)
+      elapsed = await next_frame(edit last)
       @time = min(@time + elapsed, last_frame(attempt))
-      last = now
     }
 
     @is_playing = false
@@ -37,40 +82,27 @@ pub view Replay(attempt: Attempt, on.close) {
     @is_playing = not @is_playing
   }
 
-  <dialog.Dialog
-    class="replay"
-    aria-label="Replay of attempt {attempt.number}"
-    on.close={on.close()}
-  >
-    <header>
-      <h2>"Attempt {attempt.number}"</h2>
-      <p>{particulars(attempt)}</p>
-      <button on.click={on.close()}><Icon name={icons.x}/>"Stick it back"</button>
-    </header>
-    <div class="frame"><Street attempt={attempt} time={@time} shot={@shot}/></div>
-    <div class="controls">
-      <button class="primary" autofocus on.click={play_or_pause()}>
-        if @is_playing {
-          <Icon name={icons.pause}/>
-          "Pause"
-        } else {
-          <Icon name={icons.play}/>
-          if @is_over { "Again" } else { "Play" }
-        }
-      </button>
-      <input
-        type="range"
-        aria-label="Moment"
-        min={first_frame(attempt)}
-        max={last_frame(attempt)}
-        step={notch}
-        value={edit @time}
-        on.input={@is_playing = false}
-      />
-      <p role="status">{commentary(attempt, @time)}</p>
-    </div>
-    <Damage attempt={attempt}/>
-  </dialog.Dialog>
+  <div class="controls">
+    <button class="primary" autofocus on.click={play_or_pause()}>
+      if @is_playing {
+        <Icon name={icons.pause}/>
+        "Pause"
+      } else {
+        <Icon name={icons.play}/>
+        if @is_over { "Again" } else { "Play" }
+      }
+    </button>
+    <input
+      type="range"
+      aria-label="Moment"
+      min={first_frame(attempt)}
+      max={last_frame(attempt)}
+      step={notch}
+      value={edit @time}
+      on.input={@is_playing = false}
+    />
+    <p role="status">{commentary(attempt, @time)}</p>
+  </div>
 }
 
 view Damage(attempt: Attempt) {

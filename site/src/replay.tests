@@ -1,6 +1,6 @@
 import test_tabs { BrowserTab, css, open_blank_tab, open_tab, wait }
 import ./day { Day }
-import ./reading { click_row, numbers_in, printed_row }
+import ./reading { click_row, dot_position, numbers_in, printed_row }
 
 with test_tabs
 
@@ -18,6 +18,57 @@ fn drawn_spots(tab: BrowserTab) -> List<List<F64>> {
       tab.attribute(css(".carriers > :nth-child({place + 1})"), "transform") else ""
     ),
   )
+}
+
+fn strip_tail(tab: BrowserTab) -> (F64, F64) {
+  tail = css(".strip circle:first-of-type")
+  (
+    numbers_in(tab.attribute(tail, "cx") else "")[0],
+    numbers_in(tab.attribute(tail, "cy") else "")[0],
+  )
+}
+
+test "a row peels from where it was printed, lands in the street, and grows a head and a tail" {
+  tab = open_replay(60)
+  wait(600ms)
+  chart = tab.bounding_box(css("#chart"))
+  (x, y) = dot_position(tab, 60, 0)
+  expect strip_tail(tab).0.is_near(chart.x + x, 1.0) and strip_tail(tab).1.is_near(chart.y + y, 1.0)
+  expect tab.count(css(".dots .peeled:nth-child(61)")) == 1
+  expect tab.count(css(".head[transform$='scale(0)']")) == 1
+
+  wait(1400ms)
+  dot = tab.bounding_box(css(".carriers > :first-child .dot"))
+  expect strip_tail(tab).0.is_near(dot.x + dot.width / 2.0, 1.0)
+  expect strip_tail(tab).1.is_near(dot.y + dot.height / 2.0, 1.0)
+
+  wait(1s)
+  expect tab.count(css(".strip")) == 0
+  expect tab.bounding_box(css(".head")).width > 40.0 and tab.bounding_box(css(".tail")).width > 30.0
+  tab.press("escape")
+  expect tab.count(css(".peeled")) == 0
+}
+
+test "a second click doesn't close a peeling row, but Escape does" {
+  tab = open_replay(199)
+  wait(300ms)
+  tab.pointer_down()
+  tab.pointer_up()
+  expect tab.count(css("dialog")) == 1
+  tab.press("escape")
+  expect tab.count(css("dialog, .strip, .peeled")) == 0
+}
+
+test "with reduced motion, nothing flies and the camera keeps still" {
+  tab = open_tab("/")
+  tab.set_reduced_motion(true)
+  tab.set_frame_rate(4)
+  click_row(tab, 0)
+  view_box = tab.attribute(css("#street"), "viewBox")
+  wait(1s)
+  expect tab.count(css(".strip")) == 0
+  wait(5s)
+  expect tab.attribute(css("#street"), "viewBox") == view_box
 }
 
 test "a replay ends with the dots that its row has in the chart" {

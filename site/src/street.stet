@@ -8,7 +8,7 @@ import ./geometry { Point }
 import ./greengrocer { Stall }
 import ./scenery { Scenery, shouter_spot }
 
-pub view Street(attempt: Attempt, time: Time, shot: Shot) {
+pub view Street(attempt: Attempt, time: Time, shot: Shot, growth: F64) {
   <svg id="street" viewBox={shot.view_box()} role="img" aria-label="The dragon from above">
     <Scenery attempt={attempt}/>
     <Stall attempt={attempt} time={time}/>
@@ -18,8 +18,8 @@ pub view Street(attempt: Attempt, time: Time, shot: Shot) {
         d="M 0 -92 l 14 52 l 50 -28 l -26 50 l 48 20 l -50 18 l 24 52 l -46 -30 l -16 50 l -14 -52 l -50 26 l 26 -48 l -46 -20 l 50 -16 l -24 -52 l 46 30 Z"
       />
     }
-    <Dragon attempt={attempt} time={time}/>
-    <Voices attempt={attempt} time={time}/>
+    <Dragon attempt={attempt} time={time} growth={growth}/>
+    if growth == 1.0 { <Voices attempt={attempt} time={time}/> }
   </svg>
 }
 

@@ -20,7 +20,7 @@ pub fn Shot.view_box(self) -> Text {
 }
 
 // A small screen needs a closer look.
-pub fn close_up_width(window_width: Int) -> F64 { (F64(window_width) * 2.0).clamp(1400.0, 3000.0) }
+pub fn close_up_width(window_width: Int) -> F64 { (F64(window_width) * 2.3).clamp(1400.0, 3000.0) }
 
 pub fn shot_at(attempt: Attempt, time: Time, width: F64) -> Shot {
   opening = F64(first_frame(attempt))

@@ -4,6 +4,6 @@
 .gold { fill: #f6c23b }
 .flame { fill: #f58b22 }
 .mane { fill: #2f8f6b }
-.eye { fill: white }
+.white { fill: white }
 .ink { fill: var(--ink) }
 .dot { fill: var(--ink); stroke: var(--fresh-paper); stroke-width: 10; paint-order: stroke }

@@ -57,6 +57,7 @@ pub view Dragon(attempt: Attempt, time: Time, growth: F64) {
             transform="scale({@girth})"
             d="M 0 -84 L 9 -60 L 5 0 L 9 60 L 0 84 L -9 60 L -5 0 L -9 -60 Z"
           />
+          <circle class="white" r="11"/>
           <circle class="dot" r={(dot_radius(@carriers[place].squash) * dot_scale).round_to(2)}/>
         </g>
       }
@@ -93,7 +94,7 @@ view Head(rib: Rib, size: F64) {
         <path class="mane" d="M 90 -70 L 62 -126 L 48 -98 L 12 -128 L 14 -92 L -22 -96 L 10 -50 Z"/>
         <path class="pleat" d="M 8 1 C -4 -100 84 -106 112 -56 C 150 -46 196 -80 192 1"/>
         <path class="gold" d="M 52 -44 Q 10 -40 -44 -84 Q 4 -68 48 -70 Z"/>
-        <circle class="eye" cx="88" cy="-36" r="25"/>
+        <circle class="white" cx="88" cy="-36" r="25"/>
         <circle class="ink" cx="78" cy="-40" r="9"/>
         <ellipse class="ink" cx="168" cy="-24" rx="6" ry="9"/>
         <path d="M 126 0 q 0 -16 6 -28 M 142 0 q 0 -12 4 -22"/>

@@ -33,6 +33,7 @@ main {
 }
 
 .splash { grid-area: splash; display: block; padding: 0.4rem 0 0.6rem; border-bottom: 1px solid; text-align: center }
-.splash h1 { font-size: 9.6cqw; letter-spacing: -0.025em; line-height: 0.95 }
+.splash h1 { font-size: 8.8cqw; letter-spacing: -0.025em; line-height: 0.95 }
 .splash p { margin: 0; color: inherit; font-size: clamp(1rem, 1.9cqw, 1.5rem); font-style: italic }
 .picture { grid-area: picture }
+.inquiry { grid-area: inquiry; display: grid; align-content: start; gap: 1rem }

@@ -1,4 +1,6 @@
 // The front page of the local paper.
+import ./coupon { Coupon }
+import ./crew { name_of }
 import ./edition
 import ./picture { Picture }
 import ./reader
@@ -8,18 +10,26 @@ view Page() {
   <div class="paper light">
     <Masthead/>
     <main>
-      <hgroup class="splash">
-        <h1>"Back a bit, dragon"</h1>
-        <p>
-          "Forty squashed in two hundred attempts to park. “It’s not a photograph,” says editor"
-        </p>
-      </hgroup>
+      <Splash/>
       <div class="picture"><Picture/></div>
+      <aside class="inquiry"><Coupon/></aside>
     </main>
     if reader.replaying is some(index) {
       <Replay key={index} index={index} on.close={reader.close_replay()}/>
     }
   </div>
+}
+
+view Splash() {
+  <hgroup class="splash">
+    if edition.exposed is some(bib) {
+      <h1>"It was {name_of(bib)}"</h1>
+      <p>"Dragon dawdler unmasked by reader. Is expected to react shortly"</p>
+    } else {
+      <h1>"Back a bit, dragon"</h1>
+      <p>"Forty squashed in two hundred attempts to park. “It’s not a photograph,” says editor"</p>
+    }
+  </hgroup>
 }
 
 view Masthead() {

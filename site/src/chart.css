@@ -1,7 +1,7 @@
 svg { display: block; width: 100%; overflow: visible; fill: var(--ink) }
 
 @media (prefers-reduced-motion: no-preference) {
-  .dots path { transition: translate 0.8s cubic-bezier(0.6, 0, 0.25, 1) }
+  .dots path, .accused circle { transition: translate 0.8s cubic-bezier(0.6, 0, 0.25, 1) }
 }
 
 #chart { position: relative; cursor: crosshair; user-select: none; -webkit-tap-highlight-color: transparent }

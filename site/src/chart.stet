@@ -1,8 +1,9 @@
 // The halftone itself, which can be explored by mouse, finger or keys.
 import ./axes { Axes }
+import ./crew { Bib }
 import ./edition
 import ./geometry { Point }
-import ./halftone { Dot, dot_radius, dots_path, height, margin, width }
+import ./halftone { Dot, column_x, dot_radius, dots_path, height, margin, width }
 import ./interview { Interview }
 import ./reader
 
@@ -70,6 +71,7 @@ pub view Chart() {
     </svg>
     // The red ink has a plate of its own, so that moving the pointer doesn't repaint 8,000 dots.
     <svg class="red-plate" viewBox="0 0 {width} {height}" aria-hidden="true">
+      if edition.accused.last() is some(bib) { <Accused bib={bib}/> }
       if reader.pointed is some(dot) { <Highlight dot={dot}/> }
     </svg>
   </div>
@@ -78,6 +80,22 @@ pub view Chart() {
       <Interview key={dot} dot={dot} has_button={@is_touching}/>
     }
   </div>
+}
+
+// The accused carrier's dot in every row, which slides along with that row.
+view Accused(bib: Bib) {
+  <g class="accused">
+    for index, row in edition.rows key index {
+      place = row.bibs.find(bib) else panic("every bib is in the line-up")
+      start = reader.layout.starts[index]
+      <circle
+        cx={column_x(place)}
+        r={dot_radius(row.dots[place]) + 0.6}
+        style.translate="{start.x}px {start.y}px"
+        style.transition-delay="{index * 2}ms"
+      />
+    }
+  </g>
 }
 
 view Highlight(dot: Dot) {

@@ -31,3 +31,14 @@ const names: [Str; crew_size] = [
 pub fn name_of(bib: Bib) -> Str { names[bib - 1] }
 
 pub fn first_name_of(bib: Bib) -> Str { name_of(bib).cut(' ').0 }
+
+// The carriers whose bib is this number, or whose name has this in it.
+pub fn search(query: Str) -> List<Bib> {
+  wanted = query.trim().lower_ascii()
+  var found = List<Bib>()
+  for bib in 1..=crew_size {
+    if wanted.to_int() == bib or name_of(bib).lower_ascii().contains(wanted) { found.push(bib) }
+  }
+
+  found
+}

@@ -1,9 +1,26 @@
-// The day that the paper is reporting.
+// The day that the paper is reporting, and how its inquiry stands.
+import ./crew { Bib }
 import ./day { Day }
-import ./inquiry { row_of }
+import ./inquiry { alibis, row_of }
 
 // The year seeds the day, so everybody who opens the page has the same puzzle.
 pub var year = 1974
 
 pub live attempts = Day(@year).attempts
 pub live rows = @attempts.map(row_of)
+
+// Whom the reader has named so far, oldest first.
+pub var accused = List<Bib>()
+
+// The verdict goes by the chart alone.
+pub live exposed: Bib? = @accused.first_where(bib => alibis(@rows, bib).is_empty())
+
+pub fn accuse(bib: Bib) {
+  @accused.retain(other => other != bib)
+  @accused.push(bib)
+}
+
+pub fn print_next_year() {
+  @year += 1
+  @accused.clear()
+}

@@ -41,3 +41,8 @@ pub fn replay_pointed() {
 }
 
 pub fn close_replay() { @replaying = none }
+
+pub fn read_next_year() {
+  edition.print_next_year()
+  sort_by(:time)
+}

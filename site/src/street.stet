@@ -28,25 +28,30 @@ view Voices(attempt: Attempt, time: Time) {
 
   if since_shout < 2500 {
     <Balloon
-      speaker={shouter_spot} side={-1}
+      speaker={shouter_spot}
+      side={-1}
       words={if since_shout < 0 { "Back a bit…" } else { attempt.shouter.cry }}
     />
   }
   if messenger(attempt, time) is some(place) {
     is_dawdling = attempt.is_late(place) and time < attempt.heard_at(place + 1) - 200
     <Balloon
-      speaker={pose(attempt, time)[place].point()} side={1}
+      speaker={pose(attempt, time)[place].point()}
+      side={1}
       words={if is_dawdling { "Um…" } else { "Stop!" }}
     />
   }
 }
 
-// `side` is -1 for above the speaker and 1 for below, where a carrier's balloon won't hide the fruit.
+// `side` is -1 for above the speaker and 1 for below, where a carrier's balloon won't hide the
+// fruit.
 view Balloon(speaker: Point, side: Int, words: Str) {
   half = 40 + words.char_count() * 14
 
   <g class="balloon" transform="translate({speaker.pair()})">
     <path transform="scale(1 {side})" d="M 0 50 L -12 120 H {-half} V 220 H {half} V 120 H 30 Z"/>
-    <text y={side * 170 + 22} textLength={2 * half - 60} lengthAdjust="spacingAndGlyphs">{words}</text>
+    <text y={side * 170 + 22} textLength={2 * half - 60} lengthAdjust="spacingAndGlyphs">
+      {words}
+    </text>
   </g>
 }

@@ -1,0 +1,104 @@
+// The coupon on which the reader names the dawdler, and what the paper prints in reply.
+import widgets/combobox
+import ./crew { Bib, first_name_of, name_of, search }
+import ./edition
+import ./inquiry { alibis }
+import ./portrait { Portrait }
+import ./reader
+
+const confessions = [
+  "I was brought up not to interrupt.",
+  "I always count to ten before I raise my voice. I had got it down to three.",
+  "Pass it on? I thought it was in confidence.",
+  "Sorry, what? Oh! STOP!",
+]
+
+pub view Coupon() {
+  <section class="coupon" tabindex="-1" aria-live="polite">
+    if edition.exposed is some(bib) {
+      <Confession bib={bib}/>
+    } else {
+      <Entry/>
+      if edition.accused.last() is some(bib) { <Correction bib={bib}/> }
+    }
+  </section>
+}
+
+view Entry() {
+  var query = ""
+  var is_unclear = false
+  live matches = search(@query)
+
+  fn write(text: Str) {
+    @query = text
+    @is_unclear = false
+  }
+
+  fn send() {
+    [bib] = @matches else {
+      @is_unclear = true
+      return
+    }
+
+    edition.accuse(bib)
+    write("")
+  }
+
+  <h2>"Name the dawdler"</h2>
+  <p>
+    "One carrier passed “Stop!” on late "
+    <em>"every single time"</em>
+    ". Sorted the right way, our picture shows who. First prize: a bruised melon."
+  </p>
+  <form on.submit={send()}>
+    // The combobox adds elements beside its field, which mustn't push the button along.
+    <div>
+      <combobox.Combobox
+        aria-label="Bib number or name"
+        placeholder="Bib number or name"
+        text={@query}
+        options={@matches}
+        on.input={write(value)}
+        on.pick={write(name_of(value))}
+      >
+        view row(bib) { "{bib}. {name_of(bib)}" }
+      </combobox.Combobox>
+    </div>
+    <button class="primary">"Accuse"</button>
+  </form>
+  if @is_unclear {
+    <p class="objection">"Our lawyers need one name, or a number from 1 to 40."</p>
+  }
+}
+
+view Correction(bib: Bib) {
+  cleared = alibis(edition.rows, bib)
+  alibi = cleared.first() else return
+
+  <h3>"Correction"</h3>
+  <p class="verdict">
+    "{name_of(bib)}, now marked in red, starts a streak in {edition.rows.size - cleared.size} of the {edition.rows.size} rows. "
+    "The Bugle apologises, and has sent round some fruit."
+  </p>
+  <button on.click={reader.replay(alibi - 1)}>"Watch {first_name_of(bib)}’s alibi"</button>
+  if reader.order != :shouter { <p><em>"A source suggests asking who was shouting."</em></p> }
+}
+
+view Confession(bib: Bib) {
+  apologies = edition.accused.size - 1
+
+  <h2>"Stop press"</h2>
+  <div class="mugshot">
+    <Portrait bib={bib} squash={0}/>
+    <p><em>"“{confessions[edition.year % confessions.size]}”"</em></p>
+  </div>
+  <p class="verdict">
+    "{name_of(bib)}, bib {bib}, starts a streak in all {edition.rows.size} rows. You win the melon"
+    if apologies == 0 {
+      "."
+    } else {
+      ", less the cost of {apologies.with_noun("apology", "apologies")}."
+    }
+  </p>
+  <button class="primary" on.click={reader.read_next_year()}>"Read next year’s paper"</button>
+}

@@ -1,0 +1,89 @@
+import test_tabs { BrowserTab, css, open_tab }
+import ./day { Day }
+import ./reading { printed_rows }
+
+with test_tabs
+
+fn accuse(tab: BrowserTab, who: Str) {
+  tab.type("Bib number or name", who)
+  tab.click("Accuse")
+}
+
+// Does what the caption says, using only what's printed.
+fn read_off_the_dawdler(tab: BrowserTab) -> List<Text> {
+  tab.click("Who was shouting")
+  bibs = tab.texts(css(".bib"))
+  var stripes = Map<Text, Int>()
+  for block, rows in printed_rows(tab).chunks(40) {
+    is_solid = List.filled_by(40, place => rows.all(row => row.radii[place] >= 4.5))
+    for place in 1..40 {
+      if is_solid[place] and not is_solid[place - 1] {
+        stripes.get_or_insert(bibs[block * 40 + place], 0) += 1
+      }
+    }
+  }
+
+  stripes.retain((_, count) => count == 5)
+  stripes.keys()
+}
+
+test "the dawdler can be read off the chart, this year and next" {
+  set_time_limit(120s)
+  tab = open_tab("/")
+  expect read_off_the_dawdler(tab) == ["21"]
+  accuse(tab, "21")
+  expect tab.texts(css("h1")) == ["It was Una Doyle"]
+  expect tab.is_visible("Una Doyle, bib 21, starts a streak in all 200 rows. You win the melon.")
+
+  tab.click("Read next year’s paper")
+  expect tab.is_visible("Carnival Monday, 1975") and tab.is_visible("Back a bit, dragon")
+  expect tab.count(css(".bib, .accused")) == 0
+  [next] = read_off_the_dawdler(tab) else panic("the chart should point at one carrier")
+  expect next != "21"
+  accuse(tab, next)
+  expect tab.is_visible("Stop press")
+}
+
+test "a wrong name gets a correction, red dots and an alibi" {
+  attempts = Day(1974).attempts
+  places = attempts.map(attempt => attempt.line_up.find(11) else panic("missing"))
+  var times_late = 0
+  for i, place in places {
+    if place > 0 and attempts[i].delays[place] >= 900 { times_late += 1 }
+  }
+
+  tab = open_tab("/")
+  accuse(tab, " KEITH ")
+  expect times_late > 10
+  expect tab.has_text(
+    css(".verdict"),
+    "Keith Dimmock, now marked in red, starts a streak in {times_late} of the 200 rows.",
+  )
+  for i, place in places {
+    expect tab.attribute(css(".accused :nth-child({i + 1})"), "cx") == "{place * 18 + 9}"
+  }
+
+  tab.click("Watch Keith’s alibi")
+  expect tab.texts(css("dialog h2")) == ["Attempt 1"]
+}
+
+test "accusing somebody twice costs only one apology" {
+  tab = open_tab("/")
+  for who in ["1", "2", "Ada Plumb", "doyle"] { accuse(tab, who) }
+  expect tab.has_text(css(".verdict"), "less the cost of 2 apologies.")
+}
+
+test "a blank, unknown or vague entry accuses nobody" {
+  tab = open_tab("/")
+  accuse(tab, each("", "41", "Zebedee", "an"))
+  expect tab.count(css(".objection")) == 1 and tab.count(css(".verdict")) == 0
+}
+
+test "a name can be picked from the list, and then sent" {
+  tab = open_tab("/")
+  tab.type("Bib number or name", "gi")
+  tab.click("7. Gita Rao")
+  expect tab.count(css(".verdict")) == 0
+  tab.press_in("Bib number or name", "enter")
+  expect tab.has_text(css(".verdict"), "Gita Rao")
+}

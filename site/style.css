@@ -19,9 +19,9 @@ body { background: #3d3631; color: var(--ink); font-size: 1rem; line-height: 1.3
 h1, h2, h3, p, figure, blockquote { margin: 0 }
 h1, h2, h3 { font-family: var(--font-heading); font-weight: 700; line-height: 1; text-transform: uppercase }
 h2 { font-size: 1.55rem }
-button { font-family: var(--font-heading); font-weight: 700; text-transform: uppercase }
-button:not(.primary, [role="tab"]) { border: 1px solid var(--ink); background: none }
-button:not(.primary, [role="tab"]):hover { background: #211d1a1a }
+button:not([role="option"]) { font-family: var(--font-heading); font-weight: 700; text-transform: uppercase }
+button:not(.primary, [role]) { border: 1px solid var(--ink); background: none }
+button:not(.primary, [role]):hover { background: #211d1a1a }
 
 /* The pointer has to reach the dots under a quote. */
 #interview {

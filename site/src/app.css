@@ -28,12 +28,30 @@
 
 main {
   display: grid;
-  grid-template: "splash splash splash" "story picture inquiry" / 2.1fr minmax(0, 7.6fr) 2.5fr;
+  grid-template: "splash splash splash" "story picture inquiry" / 2.1fr minmax(0, 7.5fr) 2.8fr;
   gap: 0.8rem 1.1rem;
 }
 
 .splash { grid-area: splash; display: block; padding: 0.4rem 0 0.6rem; border-bottom: 1px solid; text-align: center }
 .splash h1 { font-size: 8.8cqw; letter-spacing: -0.025em; line-height: 0.95 }
-.splash p { margin: 0; color: inherit; font-size: clamp(1rem, 1.9cqw, 1.5rem); font-style: italic }
+.splash p { margin: 0.2em 0 0; text-wrap: balance; color: inherit; font-size: clamp(1rem, 1.9cqw, 1.5rem); font-style: italic }
 .picture { grid-area: picture }
 .inquiry { grid-area: inquiry; display: grid; align-content: start; gap: 1rem }
+.report { grid-area: story }
+
+@media (width > 68rem) {
+  .report { padding-right: 1rem; border-right: 1px solid }
+  .inquiry { padding-left: 1rem; border-left: 1px solid }
+}
+
+@media (width <= 68rem) {
+  main { grid-template: "splash" "picture" "inquiry" "story" / minmax(0, 1fr) }
+  .inquiry { grid-template-columns: repeat(auto-fit, minmax(16rem, 1fr)); align-items: start }
+}
+
+@media (width <= 44rem) {
+  .masthead { grid-template-columns: 1fr }
+  .title { font-size: 7.4cqw }
+  .ear, .dateline span:first-child { display: none }
+  .dateline { grid-template-columns: auto auto }
+}

@@ -1,4 +1,5 @@
 // The front page of the local paper.
+import ./columns { Key, SmallAds, Story }
 import ./coupon { Coupon }
 import ./crew { name_of }
 import ./edition
@@ -12,8 +13,10 @@ view Page() {
     <main>
       <Splash/>
       <div class="picture"><Picture/></div>
-      <aside class="inquiry"><Coupon/></aside>
+      <aside class="inquiry"><Key/><Coupon/></aside>
+      <div class="report"><Story/></div>
     </main>
+    <SmallAds/>
     if reader.replaying is some(index) {
       <Replay key={index} index={index} on.close={reader.close_replay()}/>
     }

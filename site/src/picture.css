@@ -20,3 +20,7 @@
 /* Every caption gets the same room, so that the chart doesn't jump when it's sorted. */
 figcaption { min-height: 2lh; margin: 0.45rem 0 0.2rem; color: inherit; font-size: 0.95rem }
 figcaption b { color: var(--red); font-family: var(--font-heading); text-transform: uppercase }
+
+@media (width <= 44rem) {
+  figcaption { min-height: 3lh }
+}

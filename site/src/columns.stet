@@ -1,0 +1,68 @@
+// The rest of the front page: the story, the key to the picture and the small ads.
+import ./attempt { centimetre, is_flattened }
+import ./edition
+import ./halftone { dot_radius }
+
+pub view Story() {
+  live flattenings = edition.rows.sum(row => row.dots.count(is_flattened))
+  live dents = edition.attempts.count(attempt => attempt.hits_van())
+
+  <article class="story">
+    <h2>"“Loads of room,” carriers were told"</h2>
+    <p class="byline">"By our Parking Correspondent"</p>
+    <p class="lead">
+      "The High Street was closed for all of Saturday while forty volunteers backed the town’s papier-mâché dragon between two vans."
+    </p>
+    <p>"The dragon went in every time, though never at its original length."</p>
+    <p>
+      "Nobody inside can see out. The shout of “Stop!” is given to the tail and passed along by word of mouth, and whoever hasn’t heard it keeps walking."
+    </p>
+    <p>
+      "First-aiders counted "
+      <b>"{@flattenings.with_commas()} flattenings"</b>
+      ". The egg van was struck "
+      <b>"{@dents} times"</b>
+      ", and is now an omelette van."
+    </p>
+    <h3>"Pulp"</h3>
+    <p>
+      "The greengrocer, asked why he kept restocking, said that each time he had thought they must surely have the hang of it."
+    </p>
+    <p>"Our photographer was under the melons, so the picture is by the accounts department."</p>
+  </article>
+}
+
+pub view Key() {
+  <section class="key">
+    <h2>"That smudge is a chart"</h2>
+    <p>
+      "Each row is one attempt, and each dot is one carrier. The fatter the dot, the further the next one tried to walk through them."
+    </p>
+    <svg
+      viewBox="0 0 220 36"
+      role="img"
+      aria-label="Dots grow from a squash of 5 cm to one of 300 cm"
+    >
+      for i, centimetres in [5, 25, 75, 300] key i {
+        <circle cx={i * 56 + 24} cy="9" r={dot_radius(centimetres * centimetre)}/>
+        <text x={i * 56 + 24} y="32">"{centimetres} cm"</text>
+      }
+    </svg>
+    <p><b>"Point at a dot"</b> " for a quote."</p>
+    <p><b>"Click a row"</b> " to peel it off and watch it happen."</p>
+    <p><b>"Sort the rows"</b> " for a new picture."</p>
+  </section>
+}
+
+const small_ads = [
+  ("For sale.", "Jam, large quantity, mixed. Some gravel. Apply at the fruit stall."),
+  ("Lost.", "Left shoe, about attempt 60. Also, about attempt 140, the will to go on."),
+  ("Wanted.", "Wing mirrors, to suit dragon. Must reach 34 metres."),
+  ("Thank you", "to the gentleman in front. After Saturday I feel we ought to marry."),
+]
+
+pub view SmallAds() {
+  <footer>
+    for i, ad in small_ads key i { <p><b>{ad.0}</b> " {ad.1}"</p> }
+  </footer>
+}

@@ -1,5 +1,5 @@
-// What drifts as the day goes on: the vans shuffle, the pace rises and falls, and the silver band
-// marches up and down. They change slowly, so the attempts in their own order look like a picture.
+// What drifts as the day goes on: the vans shuffle, and the silver band marches up and down.
+// They change slowly, so the attempts in their own order look like a picture.
 //
 // `progress` runs from 0 at the first attempt to 1 at the end of the day.
 import math { tau }
@@ -8,10 +8,10 @@ import ./attempt { Delay, Gap, Speed, centimetre, longest_prompt }
 import ./crew { crew_size }
 
 // How far through its cycle each thing is when the day begins.
-pub type Conditions { vans: F64, pace: F64, band: F64 }
+pub type Conditions { vans: F64, band: F64 }
 
 pub fn Conditions.new(edit rng: Rng) -> Conditions {
-  Conditions { vans: rng.float(), pace: rng.float(), band: rng.float() }
+  Conditions { vans: rng.float(), band: rng.float() }
 }
 
 // Swings smoothly between 0 and 1.
@@ -23,8 +23,12 @@ pub fn Conditions.gap(self, edit rng: Rng, progress: F64) -> Gap {
   (3480.0 - pinch * 400.0).to_int_clamped(2800, 3600) * centimetre
 }
 
+// Where the band has got to, from 0 at the tail end of its march to 1 at the head end.
+fn Conditions.march(self, progress: F64) -> F64 { wave(@band + progress * 1.75) }
+
+// The nearer the band is to the head, the faster the crew backs away from it.
 pub fn Conditions.speed(self, edit rng: Rng, progress: F64) -> Speed {
-  hurry = wave(@pace + progress * 3.0) * 0.6 + rng.float() * 0.4
+  hurry = @march(progress) * 0.9 + rng.float() * 0.1
   (70.0 + hurry * 70.0).to_int_clamped(70, 140) * 10
 }
 
@@ -33,7 +37,7 @@ pub fn Conditions.speed(self, edit rng: Rng, progress: F64) -> Speed {
 pub fn Conditions.prompt_delays(self, edit rng: Rng, progress: F64) -> [Delay; crew_size] {
   claim every delay in result { delay <= longest_prompt }
 
-  band_place = 11.0 + wave(@band + progress * 1.75) * 21.0
+  band_place = 11.0 + @march(progress) * 21.0
   earshot = 7.5 - progress * 5.0
 
   var delays: [Delay; crew_size] = [1; crew_size]

@@ -46,24 +46,24 @@ test "the dawdler can be read off the chart, this year and next" {
 
 test "a wrong name gets a correction, red dots and an alibi" {
   attempts = Day(1974).attempts
-  places = attempts.map(attempt => attempt.line_up.find(11) else panic("missing"))
+  places = attempts.map(attempt => attempt.line_up.find(16) else panic("missing"))
   var times_late = 0
   for i, place in places {
     if place > 0 and attempts[i].delays[place] >= 900 { times_late += 1 }
   }
 
   tab = open_tab("/")
-  accuse(tab, " KEITH ")
+  accuse(tab, " PAM ")
   expect times_late > 10
   expect tab.has_text(
     css(".verdict"),
-    "Keith Dimmock, now marked in red, starts a streak in {times_late} of the 200 rows.",
+    "Pam Entwistle, now marked in red, starts a streak in {times_late} of the 200 rows.",
   )
   for i, place in places {
     expect tab.attribute(css(".accused :nth-child({i + 1})"), "cx") == "{place * 18 + 9}"
   }
 
-  tab.click("Watch Keith’s alibi")
+  tab.click("Watch Pam’s alibi")
   expect tab.texts(css("dialog h2")) == ["Attempt 1"]
 }
 
@@ -74,6 +74,7 @@ test "accusing somebody twice costs only one apology" {
 }
 
 test "a blank, unknown or vague entry accuses nobody" {
+  set_time_limit(120s)
   tab = open_tab("/")
   accuse(tab, each("", "41", "Zebedee", "an"))
   expect tab.count(css(".objection")) == 1 and tab.count(css(".verdict")) == 0

@@ -7,7 +7,7 @@ import ./reader
 table caption(order: Order) -> (Str, Str) {
   :time    => ("Our picture.", "The first attempt is at the top. The grey serpent is the silver band, which marched up and down all day drowning people out.")
   :gap     => ("The thin end.", "The shortest gap is at the top. The dragon is 34 m long, and the black wedge is its tail finding that out.")
-  :speed   => ("Night falls.", "The slowest attempt is at the top. The faster they backed, the further each walked before being told not to.")
+  :speed   => ("Downhill all the way.", "The slowest attempt is at the top. The slope is the band again: the nearer it got to the head, the faster they backed away.")
   :shouter => ("Well, well.", "Each shouter lined the crew up differently, so bib numbers head each block. Which number starts a solid stripe in all five?")
 }
 

@@ -8,20 +8,28 @@ import ./interview { Interview }
 import ./reader
 
 // A finger can't hover, so its quote stays up until something else is touched.
-var is_touching = false
+type Tool = mouse | finger | keys
+
+var tool = Tool.mouse
+
+fn tool_of(event: PointerEvent) -> Tool {
+  if event.touch { :finger } else { :mouse }
+}
 
 fn point(event: PointerEvent) {
   reader.point_at(reader.layout.dot_at(Point { x: event.x, y: event.y } * (width / event.width)))
 }
 
 fn hover(event: PointerEvent) {
-  @is_touching = event.touch
-  if not event.touch { point(event) }
+  // The keys can scroll the chart under a resting mouse, which then reports a move.
+  if @tool == :keys and event.dx == 0.0 and event.dy == 0.0 { return }
+  @tool = tool_of(event)
+  if @tool == :mouse { point(event) }
 }
 
 fn click(event: PointerEvent) {
   point(event)
-  if not @is_touching { reader.replay_pointed() }
+  if @tool == :mouse { reader.replay_pointed() }
 }
 
 fn press_key(event: KeyEvent) {
@@ -39,6 +47,15 @@ fn press_key(event: KeyEvent) {
   }
 
   event.prevent_default()
+  @tool = :keys
+}
+
+task keep_dot_in_view {
+  run while @tool == :keys and reader.pointed is not none
+  restart on reader.pointed
+
+  await next_draw()
+  Window.scroll_into_view("ring")
 }
 
 task put_quote_away {
@@ -54,14 +71,17 @@ pub view Chart() {
     role="application"
     tabindex="0"
     aria-label="The chart. The arrow keys move from dot to dot, and Enter replays a row."
-    on.pointerdown={@is_touching = event.touch}
-    on.pointermove={hover(event)}
-    on.pointerleave={if not @is_touching { reader.point_at(none) }}
-    on.blur={if not @is_touching { reader.point_at(none) }}
-    on.click={click(event)}
+    on.blur={if @tool == :keys { reader.point_at(none) }}
     on.keydown={press_key(event)}
   >
-    <svg viewBox="0 0 {width} {height}" aria-hidden="true">
+    <svg
+      viewBox="0 0 {width} {height}"
+      role="presentation"
+      on.pointerdown={@tool = tool_of(event)}
+      on.pointermove={hover(event)}
+      on.pointerleave={if @tool == :mouse { reader.point_at(none) }}
+      on.click={click(event)}
+    >
       <Axes/>
       <g class="dots">
         for index, row in edition.rows key index {
@@ -77,7 +97,7 @@ pub view Chart() {
   </div>
   <div aria-live="polite">
     if reader.pointed is some(dot) {
-      <Interview key={dot} dot={dot} has_button={@is_touching}/>
+      <Interview key={dot} dot={dot} has_button={@tool == :finger}/>
     }
   </div>
 }

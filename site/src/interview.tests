@@ -1,4 +1,4 @@
-import test_tabs { css, open_blank_tab, open_tab }
+import test_tabs { css, open_blank_tab, open_tab, wait }
 import ./day { Day }
 import ./reading { point_at_dot, printed_rows }
 
@@ -32,6 +32,20 @@ test "the arrow keys follow the printed rows and stop at the edges" {
   expect tab.has_text(css("#interview h3"), name_of(second.line_up[1]))
   tab.press("escape")
   expect tab.count(css("#interview")) == 0
+}
+
+test "the keys keep their dot in view, even with the mouse resting on the chart" {
+  tab = open_tab("/")
+  tab.resize(1280, 500)
+  point_at_dot(tab, 100, 5)
+  tab.focus(css("#chart"))
+  for _ in 0..5 {
+    tab.press("PageDown")
+    wait(200ms)
+  }
+
+  expect tab.has_text(css(".particulars"), "Attempt 200:")
+  expect 0.0 < tab.bounding_box(css("#ring")).y < 495.0
 }
 
 test "a tapped quote stays until something else is touched" {

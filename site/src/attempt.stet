@@ -47,6 +47,10 @@ pub data Carrier { position: Int, squash: Int }
 // A carrier is flattened when there's no slack left, so that the next one piles up too.
 pub fn is_flattened(squash: Int) -> Bool { squash > slack }
 
+pub fn Attempt.place_of(self, bib: Bib) -> Place {
+  @line_up.find(bib) else panic("every bib is in the line-up")
+}
+
 pub fn Attempt.is_late(self, place: Place) -> Bool { @delays[place] >= shortest_late }
 
 // Only the band holds a prompt carrier up for this long.

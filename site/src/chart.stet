@@ -106,7 +106,7 @@ pub view Chart() {
 view Accused(bib: Bib) {
   <g class="accused">
     for index, row in edition.rows key index {
-      place = row.bibs.find(bib) else panic("every bib is in the line-up")
+      place = edition.attempts[index].place_of(bib)
       start = reader.layout.starts[index]
       <circle
         cx={column_x(place)}

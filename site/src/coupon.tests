@@ -1,6 +1,6 @@
-import test_tabs { BrowserTab, css, open_tab }
+import test_tabs { BrowserTab, css, open_tab, wait }
 import ./day { Day }
-import ./reading { printed_rows }
+import ./reading { numbers_in, printed_rows }
 
 with test_tabs
 
@@ -65,6 +65,13 @@ test "a wrong name gets a correction, red dots and an alibi" {
 
   tab.click("Watch Pam’s alibi")
   expect tab.texts(css("dialog h2")) == ["Attempt 1"]
+  tab.set_frame_rate(4)
+  wait(3s)
+  tag = numbers_in(tab.attribute(css(".balloon", text: "Pam"), "transform") else "")
+  pam = numbers_in(
+    tab.attribute(css(".carriers > :nth-child({places[0] + 1})"), "transform") else ""
+  )
+  expect tag == pam[..2]
 }
 
 test "accusing somebody twice costs only one apology" {

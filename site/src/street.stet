@@ -2,7 +2,9 @@
 import ./attempt { Attempt, Time }
 import ./buckle { pose }
 import ./camera { Shot }
+import ./crew { first_name_of }
 import ./dragon { Dragon }
+import ./edition
 import ./film { messenger }
 import ./geometry { Point }
 import ./greengrocer { Stall }
@@ -24,6 +26,14 @@ pub view Street(attempt: Attempt, time: Time, shot: Shot, growth: F64) {
 }
 
 view Voices(attempt: Attempt, time: Time) {
+  if edition.accused.last() is some(bib) {
+    <Balloon
+      speaker={pose(attempt, time)[attempt.place_of(bib)].point()}
+      side={-1}
+      words={first_name_of(bib)}
+    />
+  }
+
   since_shout = time - attempt.shouted_at()
 
   if since_shout < 2500 {

@@ -1,6 +1,6 @@
 // The cutting that appears beside a dot, with its carrier's portrait and quote.
 import widgets/floating
-import ./attempt { centimetre }
+import ./attempt { centimetre, is_flattened }
 import ./crew { name_of }
 import ./edition
 import ./halftone { Dot }
@@ -9,11 +9,12 @@ import ./portrait { Portrait }
 import ./quotes { quote }
 import ./reader
 
-table condition(centimetres: Int) -> Str {
-  0..=19   => "Nudged"
-  20..=50  => "Squeezed"
-  51..=150 => "Flattened"
-  else     => "Laminated"
+fn condition(squash: Int) -> Str {
+  if is_flattened(squash) {
+    if squash > 150 * centimetre { "Laminated" } else { "Flattened" }
+  } else {
+    if squash >= 20 * centimetre { "Squeezed" } else { "Nudged" }
+  }
 }
 
 pub view Interview(dot: Dot, has_button: Bool) {
@@ -30,7 +31,7 @@ pub view Interview(dot: Dot, has_button: Bool) {
       <Portrait bib={bib} squash={squash}/>
       <div>
         <h3>"{name_of(bib)}, bib {bib}"</h3>
-        <p class="squash">"{condition(squash / centimetre)} by {squash / centimetre} cm"</p>
+        <p class="squash">"{condition(squash)} by {squash / centimetre} cm"</p>
         <blockquote>"“{quote(attempt, dot.place)}”"</blockquote>
       </div>
       <p class="particulars">"Attempt {attempt.number}: {particulars(attempt)}"</p>

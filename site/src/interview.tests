@@ -4,6 +4,10 @@ import ./reading { point_at_dot, printed_rows }
 
 with test_tabs
 
+test "a carrier is called flattened just when they're counted as flattened" {
+  expect condition(500_000) == "Squeezed" and condition(500_001) == "Flattened"
+}
+
 test "pointing at a dot quotes its carrier, however the rows are sorted" {
   set_time_limit(120s)
   tab = open_tab("/")

@@ -82,6 +82,9 @@ fn Attempt.unhindered(self, place: Place, time: Time) -> Int {
 pub fn Attempt.at(self, time: Time) -> List<Carrier> {
   claim result.size == crew_size
 
+  // The tail walks until the shout or the van stops it.
+  claim result[0].position == max(@unhindered(0, min(time, @shouted_at())), tail_room)
+
   // Nobody goes through the van or through a neighbour, and the dragon is never stretched.
   claim every carrier in result { carrier.position >= tail_room and carrier.squash >= 0 }
   claim every i in 1..crew_size {
@@ -125,4 +128,15 @@ pub proof fn squash_carries_over(attempt: Attempt, place: Place) {
 
   prove attempt.heard_at(place + 1) == attempt.heard_at(place) + attempt.delays[place]
   prove attempt.heard_at(place + 1) <= attempt.duration()
+}
+
+// However long a replay runs on, it's left with the dots that the chart printed.
+pub proof fn replay_ends_on_the_dots(attempt: Attempt, time: Time, place: Place) {
+  require time >= attempt.duration()
+  claim attempt.at(time)[place].squash == attempt.squashes()[place]
+  claim attempt.at(time)[place].position == attempt.at(attempt.duration())[place].position
+
+  prove attempt.shouted_at() <= attempt.heard_at(place + 1) <= attempt.duration()
+
+  if place > 0 { replay_ends_on_the_dots(attempt, time, place - 1) }
 }

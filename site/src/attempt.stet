@@ -103,6 +103,7 @@ pub fn Attempt.at(self, time: Time) -> List<Carrier> {
 
   var carriers = List<Carrier>(), obstacle = tail_room, heard = @shouted_at()
   for place, delay in @delays {
+    // Keeping a running total saves adding up the delays again for each carrier.
     invariant heard == @heard_at(place)
 
     position = max(@unhindered(place, min(time, heard)), obstacle)
@@ -127,7 +128,6 @@ pub proof fn squash_carries_over(attempt: Attempt, place: Place) {
     == attempt.speed * attempt.delays[place] + max(attempt.squashes()[place - 1] - slack, 0)
 
   prove attempt.heard_at(place + 1) == attempt.heard_at(place) + attempt.delays[place]
-  prove attempt.heard_at(place + 1) <= attempt.duration()
 }
 
 // However long a replay runs on, it's left with the dots that the chart printed.

@@ -49,4 +49,12 @@ test "each shouter's rows come under their name and their line-up" {
     expect names[block] == attempt.shouter.title
     expect bibs[block * 40..block * 40 + 40] == attempt.line_up.map(bib => "{bib}")
   }
+
+  // A row's dots are at 9, 27 and so on from its start, which is 4.5 to one side of 54.
+  expect printed_rows(tab).all(row => (row.x - 54.0).abs() == 4.5)
+  expect tab.count(css(".line-up[transform^='translate(54 ']")) == 5
+  for place in 0..40 {
+    expect tab.texts(css(".bib[x='{place * 18 + 9}']"))
+      == bibs.chunks(40).map(block => block[place])
+  }
 }

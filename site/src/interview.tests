@@ -12,12 +12,14 @@ test "pointing at a dot quotes its carrier, however the rows are sorted" {
   set_time_limit(120s)
   tab = open_tab("/")
   tab.click(each("As it happened", "Gap length", "Speed", "Who was shouting"))
-  for (index, place) in [(0, 0), (77, 21), (199, 39)] {
+  for (index, place) in [(0, 0), (30, 1), (77, 21), (199, 39)] {
     attempt = Day(1974).attempts[index]
     bib = attempt.line_up[place]
     point_at_dot(tab, index, place)
     expect tab.texts(css("#interview h3")) == ["{name_of(bib)}, bib {bib}"]
     expect tab.texts(css("#interview blockquote")) == ["“{quote(attempt, place)}”"]
+    is_agape = tab.count(css("#interview ellipse.solid")) == 1
+    expect is_agape == (attempt.squashes()[place] > 500_000)
     expect tab.has_text(css(".squash"), " by {attempt.squashes()[place] / 10_000} cm")
     expect tab.has_text(css(".particulars"), "Attempt {index + 1}: {attempt.gap / 1_000_000}.")
   }

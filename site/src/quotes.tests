@@ -32,6 +32,13 @@ test "quotes give the real neighbours and figures" {
   expect grumbles(tidy(), 0).has("It’s 10 centimetres today. Where does it end?")
 }
 
+test "a pile-up is blamed on the carrier who was late" {
+  said = List.filled_by(40, number => quote(Attempt { ..late_at(10), number }, 12))
+  blames = said.filter(words => words.contains("syllable"))
+  expect not blames.is_empty()
+    and blames.all(words => words.starts_with("It is one syllable, Keith."))
+}
+
 test "only those who end up in the fruit mention it" {
   expect quote(late_at(10), 10).contains("apples")
   expect grumbles(late_at(10), 30).has(quote(late_at(10), 30))

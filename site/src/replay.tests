@@ -105,15 +105,26 @@ test "the slider pauses the film at the simulated moment, with the dragon in one
   }
 
   expect tab.count(css(".dragon > .pleat")) == 39
+
+  // Each pleat's two ends are centred on the carriers that it joins.
+  for i in 1..40 {
+    corners = numbers_in(tab.attribute(css(".dragon > path:nth-of-type({i})"), "d") else "")
+    for axis in [0, 1] {
+      expect ((corners[axis] + corners[6 + axis]) / 2.0).is_near(spots[i - 1][axis], 0.2)
+      expect ((corners[2 + axis] + corners[4 + axis]) / 2.0).is_near(spots[i][axis], 0.2)
+    }
+  }
 }
 
 test "the vans are as far apart as the heading says, and the fruit spills as reported" {
+  set_time_limit(120s)
   tab = open_replay(22)
   gap = numbers_in(tab.texts(css("dialog header p"))[0])[0]
   van = numbers_in(tab.attribute(css("#front-van"), "transform") else "")[0]
   expect van == (gap * 100.0).round()
-  expect tab.count(css(".crate.upset")) == 0
+  expect tab.count(css(".crate.upset, .crunch")) == 0
   wait(25s)
+  expect tab.is_visible("Dented") and tab.count(css(".crunch")) == 1
   expect tab.is_visible("{tab.count(css(".crate.upset"))} crates")
   tab.click("Again")
   expect tab.count(css(".crate.upset")) == 0

@@ -48,6 +48,8 @@ pub data Carrier { position: Int, squash: Int }
 pub fn is_flattened(squash: Int) -> Bool { squash > slack }
 
 pub fn Attempt.place_of(self, bib: Bib) -> Place {
+  claim @line_up[result] == bib
+
   @line_up.find(bib) else panic("every bib is in the line-up")
 }
 

@@ -8,6 +8,20 @@ pub type Bib = Int where 1 <= it <= crew_size
 // Where a carrier stands in the dragon, counting from the tail.
 pub type Place = Int where 0 <= it < crew_size
 
+// Every bib stands somewhere, and none stands in two places.
+pub spec fn is_whole_crew(line_up: [Bib; crew_size]) -> Bool {
+  (every bib in 1..=crew_size { line_up.has(bib) }) and line_up.all_distinct(bib => bib)
+}
+
+pub fn in_bib_order() -> [Bib; crew_size] {
+  claim is_whole_crew(result)
+
+  var line_up: [Bib; crew_size] = [1; crew_size]
+  for place in 0..crew_size { line_up[place] = place + 1 }
+  prove every bib in 1..=crew_size { line_up.has(bib) } by { prove line_up[bib - 1] == bib }
+  line_up
+}
+
 // `dither` is how many milliseconds pass between seeing that it's time to stop and saying so.
 pub table Shouter | title: Str         | in_passing: Str    | dither: u16 | cry: Str {
   mayor           | "The Mayor"        | "the Mayor"        | 700         | "I declare this dragon STOPPED!"

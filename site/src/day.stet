@@ -2,13 +2,15 @@
 import random { Rng }
 import ./attempt { Attempt, Delay, shortest_late }
 import ./conditions { Conditions }
-import ./crew { Bib, Place, Shouter, crew_size }
+import ./crew { Bib, Place, Shouter, crew_size, in_bib_order, is_whole_crew }
 
 pub const attempt_count = 200
 
 // The dawdler is private, so the rest of the page has to find them from the dots, as a reader does.
 pub type Day { pub readonly attempts: List<Attempt>, dawdler: Bib }
   claim @attempts.size == attempt_count
+  claim every index, attempt in @attempts { attempt.number == index + 1 }
+  claim every attempt in @attempts { is_whole_crew(attempt.line_up) }
   claim every attempt in @attempts { is_late_in(attempt, @dawdler) }
   // Everybody else pays attention the first time, so nobody else is always late.
   claim is_alone_late(@attempts[0], @dawdler)
@@ -61,7 +63,7 @@ type Formation {
 }
 
 spec fn Formation.hides(self, dawdler: Bib) -> Bool {
-  @dawdler_place > 0 and @line_up[@dawdler_place] == dawdler
+  is_whole_crew(@line_up) and @dawdler_place > 0 and @line_up[@dawdler_place] == dawdler
 }
 
 // The dawdler and the mutineer stand in one of five stretches of the body. Those keep clear of the
@@ -81,8 +83,7 @@ fn form_up(edit rng: Rng, shouter: Shouter, dawdler: Bib, stretch: Int) -> Forma
   other_stretch = stretch + rng.between(2, 3)
   mutineer_place = place_in_stretch(edit rng, other_stretch)
 
-  var line_up: [Bib; crew_size] = [1; crew_size]
-  for place in 0..crew_size { line_up[place] = place + 1 }
+  var line_up = in_bib_order()
   rng.shuffle(edit line_up)
   line_up.swap(dawdler_place, line_up.find(dawdler) else panic("every bib is in the line-up"))
   Formation { shouter, line_up, dawdler_place, mutineer_place }

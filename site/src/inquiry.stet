@@ -27,6 +27,8 @@ pub fn Row.points_at(self, bib: Bib) -> Bool {
 // The numbers of the rows in which this carrier starts no streak.
 pub fn alibis(rows: [Row], bib: Bib) -> List<Int> {
   claim result.is_empty() == every row in rows { row.points_at(bib) }
+  claim rows.size - result.size == rows.count(row => row.points_at(bib))
+  claim if rows.size > 0 and not rows[0].points_at(bib) { result.first() == rows[0].number }
 
   rows.filter(row => not row.points_at(bib)).map(row => row.number)
 }
@@ -52,4 +54,26 @@ pub proof fn chart_exposes_dawdler(day: Day, rows: [Row], bib: Bib) {
   } by {
     streaks_show_lateness(attempt, place)
   }
+}
+
+// Anybody who's wrongly accused has an alibi to watch, and really is prompt in that attempt.
+pub proof fn first_alibi_clears(day: Day, bib: Bib) {
+  require not day.is_dawdler(bib)
+
+  spec numbers = alibis(day.attempts.map(row_of), bib)
+  claim numbers.size > 0 and 1 <= numbers[0] <= day.attempts.size
+  claim every place, wearer in day.attempts[numbers[0] - 1].line_up {
+    if wearer == bib { not day.attempts[numbers[0] - 1].is_late(place) }
+  }
+
+  // The first attempt clears them.
+  first = day.attempts[0]
+  prove every place in 1..crew_size {
+    row_of(first).starts_streak(place) == first.is_late(place)
+  } by {
+    streaks_show_lateness(first, place)
+  }
+
+  prove not row_of(first).points_at(bib)
+  prove numbers.first() == 1
 }

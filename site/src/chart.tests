@@ -1,7 +1,7 @@
 import test_tabs { BrowserTab, css, open_tab }
 import ./attempt { Attempt }
 import ./day { Day }
-import ./reading { printed_rows }
+import ./reading { numbers_in, printed_rows }
 
 with test_tabs
 
@@ -56,5 +56,18 @@ test "each shouter's rows come under their name and their line-up" {
   for place in 0..40 {
     expect tab.texts(css(".bib[x='{place * 18 + 9}']"))
       == bibs.chunks(40).map(block => block[place])
+  }
+}
+
+test "each line of bibs is printed in the space above its own forty rows" {
+  tab = open_tab("/")
+  tab.click("Who was shouting")
+  rows = printed_rows(tab)
+  for block in 0..5 {
+    heading = ".line-up:nth-child({block + 1})"
+    y = numbers_in(tab.attribute(css(heading), "transform") else "")[1]
+      + numbers_in(tab.attribute(css("{heading} .bib:last-child"), "y") else "")[0]
+    above = if block == 0 { 0.0 } else { rows[block * 40 - 1].y }
+    expect above + 10.0 < y < rows[block * 40].y - 10.0
   }
 }

@@ -11,6 +11,13 @@ pub type Day { pub readonly attempts: List<Attempt>, dawdler: Bib }
   claim @attempts.size == attempt_count
   claim every index, attempt in @attempts { attempt.number == index + 1 }
   claim every attempt in @attempts { is_whole_crew(attempt.line_up) }
+  claim every shouter: Shouter {
+    any attempt in @attempts { attempt.shouter == shouter }
+  }
+  // The chart prints one line of bibs for all of a shouter's attempts.
+  claim every a in @attempts {
+    every b in @attempts { a.shouter != b.shouter or a.line_up == b.line_up }
+  }
   claim every attempt in @attempts { is_late_in(attempt, @dawdler) }
   // Everybody else pays attention the first time, so nobody else is always late.
   claim is_alone_late(@attempts[0], @dawdler)
@@ -77,7 +84,7 @@ fn place_in_stretch(edit rng: Rng, stretch: Int) -> Place {
 }
 
 fn form_up(edit rng: Rng, shouter: Shouter, dawdler: Bib, stretch: Int) -> Formation {
-  claim result.hides(dawdler)
+  claim result.hides(dawdler) and result.shouter == shouter
 
   dawdler_place = place_in_stretch(edit rng, stretch)
   other_stretch = stretch + rng.between(2, 3)
@@ -93,6 +100,13 @@ fn form_up(edit rng: Rng, shouter: Shouter, dawdler: Bib, stretch: Int) -> Forma
 fn share_out_turns(edit rng: Rng, dawdler: Bib) -> List<Formation> {
   claim result.size == attempt_count
   claim every formation in result { formation.hides(dawdler) }
+  claim every shouter: Shouter {
+    any formation in result { formation.shouter == shouter }
+  }
+
+  claim every a in result {
+    every b in result { a.shouter != b.shouter or a.line_up == b.line_up }
+  }
 
   var stretches = List.filled_by(stretch_count, stretch => stretch)
   rng.shuffle(edit stretches)
@@ -103,6 +117,7 @@ fn share_out_turns(edit rng: Rng, dawdler: Bib) -> List<Formation> {
   }
 
   var turns = List.filled_by(attempt_count, turn => formations[turn % formations.size])
+  prove every shouter: Shouter { turns[Int(shouter)].shouter == shouter }
   rng.shuffle(edit turns)
   turns
 }

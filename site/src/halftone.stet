@@ -1,8 +1,10 @@
 // Where the chart's rows and dots go, in the units of its SVG.
 import ./attempt { Attempt, metre }
-import ./crew { Place, crew_size }
+import ./crew { Place, Shouter, crew_size }
+import ./day { Day }
 import ./geometry { Point }
-import ./orders { Order }
+import ./inquiry { row_of }
+import ./orders { Order, turns_of }
 
 pub const width = 780.0
 pub const height = 820.0
@@ -40,9 +42,18 @@ pub data Layout {
 }
 
 pub fn Layout.new(attempts: [Attempt], order: Order) -> Layout {
+  claim result.ranking == order.ranking(attempts)
+
+  // Each shouter has a block, which is headed by one of their own attempts.
+  claim if order == :shouter {
+    result.blocks.size == Shouter.all.size and every i, block in result.blocks {
+      0 <= block.first < attempts.size and attempts[block.first].shouter == Shouter.all[i]
+    }
+  }
+
   ranking = order.ranking(attempts)
   runs: List<List<Int>> = if order == :shouter {
-    split_by_shouter(attempts, ranking)
+    Shouter.all.map(shouter => turns_of(shouter, attempts))
   } else {
     [ranking]
   }
@@ -61,14 +72,14 @@ pub fn Layout.new(attempts: [Attempt], order: Order) -> Layout {
   Layout { ranking, starts, blocks }
 }
 
-fn split_by_shouter(attempts: [Attempt], ranking: [Int]) -> List<List<Int>> {
-  var runs = List<List<Int>>()
-  for rank, index in ranking {
-    if rank == 0 or attempts[ranking[rank - 1]].shouter != attempts[index].shouter { runs.push([]) }
-    runs[runs.size - 1].push(index)
+// The inquiry reads each row's own bibs. Those aren't printed, but they're the same as the ones
+// that head its shouter's block.
+pub proof fn headings_fit_their_rows(day: Day) {
+  claim if Layout.new(day.attempts, :shouter) returns layout {
+    every attempt in day.attempts {
+      row_of(attempt).bibs == day.attempts[layout.blocks[Int(attempt.shouter)].first].line_up
+    }
   }
-
-  runs
 }
 
 // Alternate rows are nudged left and right, so that the dots nest as they do in a printer's screen.

@@ -1,5 +1,3 @@
-import ./day { Day }
-
 test "a harder squash makes a fatter dot" (squash: u16, extra: u16) {
   expect dot_radius(Int(squash) * 1000) < dot_radius((Int(squash) + extra + 1) * 1000)
 }
@@ -23,7 +21,7 @@ fn stripe_starts(block: [Attempt]) -> List<Int> {
 
 test "year after year, only the dawdler starts a solid stripe for every shouter" {
   attempts = Day(each(1974..2004)).attempts
-  runs = split_by_shouter(attempts, Order.shouter.ranking(attempts))
+  runs = Shouter.all.map(shouter => turns_of(shouter, attempts))
   starts = runs.map(run => stripe_starts(run.map(index => attempts[index])))
   late_place = attempts[0].delays.find_where(delay => delay >= 900) else panic("nobody was late")
   in_all = starts[0].filter(bib => starts.all(block => block.has(bib)))
@@ -31,4 +29,14 @@ test "year after year, only the dawdler starts a solid stripe for every shouter"
 
   // The first picture gives nothing away.
   for block in attempts.chunks(40) { expect stripe_starts(block).is_empty() }
+}
+
+test "the rows are laid out from top to bottom in the order that they're ranked" (
+  year: Int,
+  order: Order,
+) {
+  layout = Layout(Day(year).attempts, order)
+  heights = layout.ranking.map(index => layout.starts[index].y)
+  for rank in 1..200 { expect heights[rank] - heights[rank - 1] > 3.5 }
+  expect 0.0 < heights[0] and heights[199] < 820.0
 }

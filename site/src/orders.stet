@@ -1,5 +1,6 @@
 // The ways to sort the chart's rows.
 import ./attempt { Attempt, Gap, Speed, metre }
+import ./crew { Shouter }
 
 pub table Order | label: Str {
   time          | "As it happened"
@@ -24,9 +25,25 @@ pub fn Order.ranking(self, attempts: [Attempt]) -> List<Int> {
     @measure(attempts[result[i - 1]]) <= @measure(attempts[result[i]])
   }
 
+  claim every i in 1..result.size {
+    @measure(attempts[result[i - 1]]) != @measure(attempts[result[i]]) or result[i - 1] < result[i]
+  }
+
   var indexes = List.filled_by(attempts.size, index => index)
   indexes.sort_by(index => @measure(attempts[index]))
   indexes
+}
+
+// The indexes of the attempts in a shouter's block of the chart, from the top down.
+pub fn turns_of(shouter: Shouter, attempts: [Attempt]) -> List<Int> {
+  claim every index in result {
+    0 <= index < attempts.size and attempts[index].shouter == shouter
+  }
+
+  claim every index, attempt in attempts { attempt.shouter != shouter or result.has(index) }
+  claim every i in 1..result.size { result[i - 1] < result[i] }
+
+  List.filled_by(attempts.size, index => index).filter(index => attempts[index].shouter == shouter)
 }
 
 // What the chart's axis says beside this attempt.

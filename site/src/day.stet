@@ -3,8 +3,13 @@ import random { Rng }
 import ./attempt { Attempt, Delay, shortest_late }
 import ./conditions { Conditions }
 import ./crew { Bib, Place, Shouter, crew_size, in_bib_order, is_whole_crew }
+import ./stripes { starts_stripe_in_every_block, suspects }
 
 pub const attempt_count = 200
+const most_deals = 10
+
+// Even at the lowest speed, this is long enough to print a solid dot.
+const shortest_dawdle = 1300
 
 // The dawdler is private, so the rest of the page has to find them from the dots, as a reader does.
 pub type Day { pub readonly attempts: List<Attempt>, dawdler: Bib }
@@ -18,15 +23,17 @@ pub type Day { pub readonly attempts: List<Attempt>, dawdler: Bib }
   claim every a in @attempts {
     every b in @attempts { a.shouter != b.shouter or a.line_up == b.line_up }
   }
-  claim every attempt in @attempts { is_late_in(attempt, @dawdler) }
+  claim every attempt in @attempts { dawdles_in(attempt, @dawdler) }
   // Everybody else pays attention the first time, so nobody else is always late.
   claim is_alone_late(@attempts[0], @dawdler)
 
 pub spec fn Day.is_dawdler(self, bib: Bib) -> Bool { bib == @dawdler }
 
 // The tail's place is left out, since lateness there looks the same as hitting the van.
-pub spec fn is_late_in(attempt: Attempt, bib: Bib) -> Bool {
-  any place in 1..crew_size { attempt.line_up[place] == bib and attempt.is_late(place) }
+spec fn dawdles_in(attempt: Attempt, bib: Bib) -> Bool {
+  any place in 1..crew_size {
+    attempt.line_up[place] == bib and attempt.delays[place] >= shortest_dawdle
+  }
 }
 
 spec fn is_alone_late(attempt: Attempt, bib: Bib) -> Bool {
@@ -36,7 +43,23 @@ spec fn is_alone_late(attempt: Attempt, bib: Bib) -> Bool {
 }
 
 pub fn Day.new(seed: Int) -> Day {
+  // The caption's question has one answer, and it's the right one.
+  claim every bib: Bib {
+    starts_stripe_in_every_block(result.attempts, bib) == result.is_dawdler(bib)
+  }
+
+  // A freak run of luck could hide the edge of the dawdler's stripe, or give somebody else one in
+  // every block. No seed is known to, but such a day would be dealt again.
   var rng = random.new(seed)
+  for _ in 0..most_deals {
+    day = deal(edit rng)
+    if suspects(day.attempts) == [day.dawdler] { return day }
+  }
+
+  panic("nearly every deal is a fair puzzle")
+}
+
+fn deal(edit rng: Rng) -> Day {
   dawdler = rng.between(1, crew_size)
   conditions = Conditions(edit rng)
   turns = share_out_turns(edit rng, dawdler)
@@ -46,7 +69,7 @@ pub fn Day.new(seed: Int) -> Day {
     progress = F64(index) / F64(attempt_count)
     var delays = conditions.prompt_delays(edit rng, progress)
     if index > 0 { add_lapses(edit rng, edit delays, formation) }
-    delays[formation.dawdler_place] = rng.between(1300, 1700)
+    delays[formation.dawdler_place] = rng.between(shortest_dawdle, 1700)
     attempts.push(Attempt {
       number: index + 1,
       shouter: formation.shouter,

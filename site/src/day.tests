@@ -28,3 +28,9 @@ test "a seed always gives the same day, and another seed gives another" {
   expect Day(7).attempts == Day(7).attempts
   expect Day(7).attempts != Day(8).attempts
 }
+
+// Dealing again mustn't cover up a change that makes the stripes unreliable.
+test "in any year, the first deal is already a fair puzzle" (year: Int) {
+  var rng = random.new(year)
+  expect Day(year).attempts == deal(edit rng).attempts
+}

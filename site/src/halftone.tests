@@ -19,8 +19,8 @@ fn stripe_starts(block: [Attempt]) -> List<Int> {
     .map(place => Int(block[0].line_up[place]))
 }
 
-test "year after year, only the dawdler starts a solid stripe for every shouter" {
-  attempts = Day(each(1974..2004)).attempts
+fn check_stripes(year: Int) {
+  attempts = Day(year).attempts
   runs = Shouter.all.map(shouter => turns_of(shouter, attempts))
   starts = runs.map(run => stripe_starts(run.map(index => attempts[index])))
   late_place = attempts[0].delays.find_where(delay => delay >= 900) else panic("nobody was late")
@@ -29,6 +29,14 @@ test "year after year, only the dawdler starts a solid stripe for every shouter"
 
   // The first picture gives nothing away.
   for block in attempts.chunks(40) { expect stripe_starts(block).is_empty() }
+}
+
+test "year after year, only the dawdler starts a solid stripe for every shouter" {
+  check_stripes(each(1974..2004))
+}
+
+test "in any other year too, only the dawdler starts a solid stripe for every shouter" (year: Int) {
+  check_stripes(year)
 }
 
 test "the rows are laid out from top to bottom in the order that they're ranked" (

@@ -1,0 +1,63 @@
+// What a reader sees in the shouters' order: columns of dots that run together into solid stripes.
+import ./attempt { Attempt, squash_carries_over }
+import ./crew { Bib, Place, Shouter, crew_size, in_bib_order }
+import ./day { Day }
+import ./inquiry { Row, row_of }
+import ./orders { turns_of }
+
+// From this squash on, a dot has a radius of 4.5, and runs into those above and below it.
+pub const solid_squash = 704_348
+
+fn block_of(shouter: Shouter, attempts: [Attempt]) -> List<Row> {
+  turns_of(shouter, attempts).map(index => row_of(attempts[index]))
+}
+
+// The column under this bib is solid all the way down, and the one on its left isn't. Only the top
+// row's bibs are printed.
+spec fn starts_stripe(block: [Row], bib: Bib) -> Bool {
+  block.size > 0 and any place in 1..crew_size {
+    block[0].bibs[place] == bib
+      and (every row in block { row.dots[place] >= solid_squash })
+      and any row in block { row.dots[place - 1] < solid_squash }
+  }
+}
+
+pub spec fn starts_stripe_in_every_block(attempts: [Attempt], bib: Bib) -> Bool {
+  every shouter: Shouter { starts_stripe(block_of(shouter, attempts), bib) }
+}
+
+fn is_solid(block: [Row], place: Place) -> Bool {
+  block.all(row => row.dots[place] >= solid_squash)
+}
+
+fn stripe_starters(block: [Row]) -> List<Bib> {
+  claim every bib: Bib { result.has(bib) == starts_stripe(block, bib) }
+
+  var found = List<Bib>()
+  for place in 1..crew_size {
+    if is_solid(block, place) and not is_solid(block, place - 1) {
+      found.push(block[0].bibs[place])
+    }
+  }
+
+  found
+}
+
+// The answers to the caption's question, "Which number starts a solid stripe in all five?"
+pub fn suspects(attempts: [Attempt]) -> List<Bib> {
+  claim every bib: Bib {
+    result.has(bib) == starts_stripe_in_every_block(attempts, bib)
+  }
+
+  starters = Shouter.all.map(shouter => stripe_starters(block_of(shouter, attempts)))
+  in_bib_order().filter(bib => starters.all(bibs => bibs.has(bib)))
+}
+
+// However a day is dealt, and before it's checked, the dawdler's dot is solid in every row.
+pub proof fn dawdler_prints_solid(day: Day, index: Int, place: Place) {
+  require 0 <= index < day.attempts.size
+  require day.is_dawdler(day.attempts[index].line_up[place])
+  claim row_of(day.attempts[index]).dots[place] >= solid_squash
+
+  squash_carries_over(day.attempts[index], place)
+}

@@ -1,57 +1,43 @@
 // The dragon as it's drawn from above, in centimetres. Each carrier wears their dot from the chart.
 import ./attempt { Attempt, Time }
-import ./buckle { pose }
 import ./geometry { Point, ease }
 import ./halftone { dot_radius }
+import ./skeleton { Rib, Skeleton, full_tail }
 import ./stall { body_reach }
 
 pub const dot_scale = 4.2
 const half_width = F64(body_reach) - 6.0
 
-// The hoop that one carrier holds. `facing` has a length of 1, and points toward the head.
-type Rib { centre: Point, facing: Point }
-
-fn Rib.end(self, side: F64) -> Text {
-  (@centre + Point { x: -@facing.y, y: @facing.x } * (side * half_width)).pair()
+fn end_of(rib: Rib, side: F64) -> Text {
+  (rib.spot.point() + Point { x: -rib.facing.y, y: rib.facing.x } * (side * half_width)).pair()
 }
 
-fn Rib.transform(self) -> Text {
-  "translate({@centre.pair()}) rotate({@facing.degrees().round()})"
-}
-
-// A rib faces along the line between carriers two places off, since nearer ones zigzag.
-fn ribs_of(attempt: Attempt, time: Time) -> List<Rib> {
-  centres = pose(attempt, time).map(spot => spot.point())
-  List.filled_by(centres.size, place => {
-    behind = centres[if place < 2 { place } else { place - 2 }]
-    ahead = centres.get(place + 2) else centres[place]
-    along = Point { x: ahead.x - behind.x, y: (ahead.y - behind.y) * 0.6 }
-    Rib { centre: centres[place], facing: along / along.length() }
-  })
+fn transform_of(rib: Rib) -> Text {
+  "translate({rib.spot.point().pair()}) rotate({rib.facing.degrees().round()})"
 }
 
 // As `growth` goes from 0 to 1, a line of dots fills out, and then sprouts a head and a tail.
 pub view Dragon(attempt: Attempt, time: Time, growth: F64) {
   live girth = ease(growth, 0.0, 0.5)
   live ends = ease(growth, 0.35, 1.0)
-  live ribs = ribs_of(attempt, time)
+  live skeleton = Skeleton(attempt, time)
   live carriers = attempt.at(time)
 
   <g class="dragon" opacity={if growth > 0.0 { 1 } else { 0 }}>
-    for place, rib in @ribs key place { <Feet rib={rib} size={@girth}/> }
-    <Tail rib={@ribs[0]} size={@ends}/>
-    for place in 1..@ribs.size {
-      (a, b) = (@ribs[place - 1], @ribs[place])
+    for place, rib in @skeleton.ribs key place { <Feet rib={rib} size={@girth}/> }
+    <Tail rib={@skeleton.tail} length={@skeleton.tail_length} size={@ends}/>
+    for place in 1..@skeleton.ribs.size {
+      (a, b) = (@skeleton.ribs[place - 1], @skeleton.ribs[place])
       <path
         class="pleat"
         class.shaded={place % 2 == 0}
-        d="M {a.end(-@girth)} L {b.end(-@girth)} L {b.end(@girth)} L {a.end(@girth)} Z"
+        d="M {end_of(a, -@girth)} L {end_of(b, -@girth)} L {end_of(b, @girth)} L {end_of(a, @girth)} Z"
       />
     }
-    <Head rib={@ribs[@ribs.size - 1]} size={@ends}/>
+    <Head rib={@skeleton.head} size={@ends}/>
     <g class="carriers">
-      for place, rib in @ribs key place {
-        <g transform={rib.transform()}>
+      for place, rib in @skeleton.ribs key place {
+        <g transform={transform_of(rib)}>
           <path
             class="gold"
             transform="scale({@girth})"
@@ -67,24 +53,27 @@ pub view Dragon(attempt: Attempt, time: Time, growth: F64) {
 
 // The stride goes by distance, so feet stop when their owner does.
 view Feet(rib: Rib, size: F64) {
-  stride = (rib.centre.x / 11.0).sin() * 16.0
+  stride = (F64(rib.spot.x) / 11.0).sin() * 16.0
 
-  <g class="ink" transform="{rib.transform()} scale({size})">
+  <g class="ink" transform="{transform_of(rib)} scale({size})">
     <ellipse cx={28.0 + stride} cy="-69" rx="16" ry="8"/>
     <ellipse cx={28.0 - stride} cy="69" rx="16" ry="8"/>
   </g>
 }
 
-// The tail is drawn 2 m long, and crumples to fit the room that the van leaves it.
-view Tail(rib: Rib, size: F64) {
-  <g class="tail" transform="{rib.transform()} scale({min(rib.centre.x / 200.0, size)} {size})">
+// The tail is drawn at its full length, and then crumpled to `length`.
+view Tail(rib: Rib, length: Int, size: F64) {
+  <g
+    class="tail"
+    transform="{transform_of(rib)} scale({min(F64(length) / F64(full_tail), size)} {size})"
+  >
     <path class="pleat" d="M 0 -64 C -60 -64 -80 14 -146 -8 V 10 C -90 46 -60 64 0 64 Z"/>
     <path class="gold" d="M -200 0 Q -160 -14 -128 -46 Q -146 0 -128 46 Q -160 14 -200 0 Z"/>
   </g>
 }
 
 view Head(rib: Rib, size: F64) {
-  <g class="head" transform="{rib.transform()} scale({size})">
+  <g class="head" transform="{transform_of(rib)} scale({size})">
     <path
       class="flame"
       d="M 170 -24 Q 220 -62 262 -40 Q 236 -34 230 -18 Q 270 -26 296 4 Q 256 2 236 20 Q 254 26 260 46 Q 210 54 170 24 Z"

@@ -8,6 +8,10 @@ pub fn numbers_in(text: Str) -> List<F64> {
   spaced.words().list().filter_map(word => word.to_float())
 }
 
+pub fn numbers_at(tab: BrowserTab, selector: Str, attribute: Str) -> List<F64> {
+  numbers_in(tab.attribute(css(selector), attribute) else "")
+}
+
 pub fn printed_row(tab: BrowserTab, index: Int) -> PrintedRow {
   target = css(".dots path:nth-child({index + 1})")
   start = numbers_in(tab.attribute(target, "style") else "")

@@ -1,6 +1,6 @@
 import test_tabs { BrowserTab, css, open_blank_tab, open_tab, wait }
 import ./day { Day }
-import ./reading { click_row, dot_position, numbers_in, printed_row }
+import ./reading { click_row, dot_position, numbers_at, numbers_in, printed_row }
 
 with test_tabs
 
@@ -113,6 +113,28 @@ test "the slider pauses the film at the simulated moment, with the dragon in one
       expect ((corners[axis] + corners[6 + axis]) / 2.0).is_near(spots[i - 1][axis], 0.2)
       expect ((corners[2 + axis] + corners[4 + axis]) / 2.0).is_near(spots[i][axis], 0.2)
     }
+  }
+}
+
+// Attempt 1 parks with room to spare, and attempt 23 crumples its tail against the van.
+test "the head and the tail are drawn on the end carriers, from the first frame to the last" {
+  set_time_limit(120s)
+  index = each(0, 22)
+  attempt = Day(1974).attempts[index]
+  tab = open_replay(index)
+  wait(3s)
+  for time in first_frame(attempt)..=last_frame(attempt) by 750 {
+    tab.type("Moment", "{time}")
+    for (part, carrier) in [(".tail", ":first-child"), (".head", ":last-child")] {
+      held = numbers_at(tab, ".carriers > {carrier}", "transform")
+      expect numbers_at(tab, part, "transform")[..3] == held
+      expect tab.bounding_box(css(part))
+        .overlaps(tab.bounding_box(css(".carriers > {carrier} .white")))
+    }
+
+    // The tail is 2 m long, or else reaches just to the rear van's bumper.
+    tail = numbers_at(tab, ".tail", "transform")
+    expect (tail[3] * 200.0).is_near(min(tail[0], 200.0), 0.001)
   }
 }
 

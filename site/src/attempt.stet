@@ -17,6 +17,9 @@ pub const slack = spacing - tightest
 
 pub const dragon_length = 34 * metre
 
+// How far the head sticks out in front of its carrier.
+const nose_length = 190 * centimetre
+
 // The dragon starts `run_up` away from the rear van, and its crumpled tail takes up `tail_room`.
 const run_up = 5 * metre
 pub const tail_room = 90 * centimetre
@@ -141,4 +144,32 @@ pub proof fn replay_ends_on_the_dots(attempt: Attempt, time: Time, place: Place)
   prove attempt.shouted_at() <= attempt.heard_at(place + 1) <= attempt.duration()
 
   if place > 0 { replay_ends_on_the_dots(attempt, time, place - 1) }
+}
+
+// "The dragon went in every time," says the story: its nose ends up behind the front van.
+pub proof fn dragon_goes_in(attempt: Attempt) {
+  claim attempt.at(attempt.duration())[crew_size - 1].position + nose_length < attempt.gap
+
+  walks_until_the_shout(attempt, attempt.duration(), crew_size - 1)
+}
+
+// Until the nose is behind the front van, nobody in the front half is squashed, so none of them can
+// buckle into it.
+pub proof fn front_goes_in_unsquashed(attempt: Attempt, time: Time, place: Place) {
+  require attempt.at(time)[crew_size - 1].position + nose_length >= attempt.gap + centimetre
+  require place >= crew_size / 2
+  claim attempt.at(time)[place].squash == 0
+
+  walks_until_the_shout(attempt, time, crew_size - 1)
+  walks_until_the_shout(attempt, time, place)
+}
+
+// Only a pile-up that reaches right back to the rear van can stop a carrier before the shout.
+proof fn walks_until_the_shout(attempt: Attempt, time: Time, place: Place) {
+  claim attempt.at(time)[place].position <= max(
+    attempt.unhindered(place, min(time, attempt.shouted_at() + place)),
+    tail_room + place * tightest,
+  )
+
+  if place > 0 { walks_until_the_shout(attempt, time, place - 1) }
 }

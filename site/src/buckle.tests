@@ -17,12 +17,18 @@ test "the cloth holds back a carrier who's flung too far" {
   expect tether(Spot { x: 0, y: 0 }, Spot { x: 69, y: 500 }) == Spot { x: 69, y: 92 }
 }
 
+fn check_front_van(attempt: Attempt, time: Time) {
+  for spot in pose(attempt, time) {
+    expect spot.x < attempt.gap / centimetre - 70 or spot.y > 180
+  }
+}
+
 test "nobody walks through the front van" {
   for attempt in Day(1974).attempts {
-    for time in 0..16_000 by 500 {
-      for spot in pose(attempt, time) {
-        expect spot.x < attempt.gap / centimetre - 70 or spot.y > 180
-      }
-    }
+    for time in 0..16_000 by 500 { check_front_van(attempt, time) }
   }
+}
+
+test "nobody walks through the front van in any other attempt" (attempt: Attempt) {
+  for time in 0..attempt.duration() + 100 by 100 { check_front_van(attempt, time) }
 }

@@ -1,9 +1,8 @@
 // What each carrier told the paper. The names, figures and fruit all come from the attempt.
 import random
 import ./attempt { Attempt, centimetre, is_flattened }
-import ./buckle { pose }
 import ./crew { Place, crew_size, first_name_of }
-import ./stall { fruit_at }
+import ./stall { landing }
 
 type Mishap = nudged | deafened | late | hit_van | piled_on_van | piled_on(latecomer: Place)
 
@@ -35,7 +34,7 @@ pub fn quote(attempt: Attempt, place: Place) -> Text {
   // The choice is seeded by the dot, so a carrier sticks to their story.
   var rng = random.stream(attempt.number, place)
   line = lines[rng.below(lines.size)]
-  fruit = fruit_at(pose(attempt, attempt.duration())[place]) else return line
+  fruit = landing(attempt, place) else return line
   endings = fruit_remarks(fruit.name)
   "{line} {endings[rng.below(endings.size)]}"
 }

@@ -1,4 +1,7 @@
+import ./buckle { pose }
+import ./day { Day }
 import ./samples { cramped, late_at, tidy }
+import ./stall { Fruit, knocks }
 
 test "each carrier complains of what happened to them" {
   expect [9, 10, 11, 12, 13].map(place => mishap(late_at(10), place))
@@ -42,4 +45,25 @@ test "a pile-up is blamed on the carrier who was late" {
 test "only those who end up in the fruit mention it" {
   expect quote(late_at(10), 10).contains("apples")
   expect grumbles(late_at(10), 30).has(quote(late_at(10), 30))
+}
+
+test "all day, a quote names just the fruit that its carrier ends up in, and that crate is upset" {
+  set_time_limit(120s)
+  var mentions = 0
+  for attempt in Day(each(1974, 1975)).attempts {
+    upset = knocks(attempt)
+    for place, spot in pose(attempt, 100_000) {
+      words = quote(attempt, place)
+      for crate, fruit in Fruit.all {
+        is_in_crate = spot.y < -125 and 200 + crate * 150 <= spot.x < 350 + crate * 150
+        expect words.contains(fruit.name) == is_in_crate
+        if is_in_crate {
+          expect upset.has(fruit)
+          mentions += 1
+        }
+      }
+    }
+  }
+
+  expect mentions > 200
 }

@@ -1,6 +1,7 @@
 import test_tabs { BrowserTab, css, open_blank_tab, open_tab, wait }
 import ./day { Day }
-import ./reading { click_row, dot_position, numbers_at, numbers_in, printed_row }
+import ./reading { click_row, dot_position, numbers_at, numbers_in, point_at_dot, printed_row }
+import ./stall { Fruit }
 
 with test_tabs
 
@@ -150,6 +151,23 @@ test "the vans are as far apart as the heading says, and the fruit spills as rep
   expect tab.is_visible("{tab.count(css(".crate.upset"))} crates")
   tab.click("Again")
   expect tab.count(css(".crate.upset")) == 0
+}
+
+test "the fruit in a row's quotes is the fruit that its replay spills" {
+  set_time_limit(120s)
+  tab = open_tab("/")
+  tab.set_frame_rate(4)
+  var said = ""
+  for place in 0..40 {
+    point_at_dot(tab, 22, place)
+    said.add(tab.texts(css("#interview blockquote"))[0])
+  }
+
+  click_row(tab, 22)
+  wait(25s)
+  spilt = Fruit.all.filter(fruit => tab.count(css(".crate.upset circle[fill='{fruit.color}']")) > 0)
+  expect 2 <= spilt.size < Fruit.all.size
+  expect Fruit.all.filter(fruit => said.contains(fruit.name)) == spilt
 }
 
 test "the balloons show the shout setting off, and sticking at the late carrier" {

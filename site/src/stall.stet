@@ -1,6 +1,7 @@
 // The fruit stall along the pavement, and which of its crates the dragon knocks over.
 import ./attempt { Attempt, Time }
 import ./buckle { Spot, pose }
+import ./crew { Place }
 
 // There's one crate of each, in this order from the rear van.
 pub table Fruit | color: Literal | radius: F64 {
@@ -31,12 +32,33 @@ pub fn Fruit.crate_x(self) -> Int { stall_start + Int(self) * crate_width }
 
 // The crate that a carrier at this spot has been pushed into.
 pub fn fruit_at(spot: Spot) -> Fruit? {
+  claim every fruit: Fruit {
+    (result == fruit)
+      == (spot.y - body_reach < stall_front
+        and fruit.crate_x() <= spot.x < fruit.crate_x() + crate_width)
+  }
+
   if spot.y - body_reach >= stall_front or spot.x < stall_start { return none }
   Fruit.all.get((spot.x - stall_start) / crate_width)
 }
 
+// The fruit that a carrier ends up in, which their quote names.
+pub fn landing(attempt: Attempt, place: Place) -> Fruit? {
+  fruit_at(pose(attempt, attempt.duration())[place])
+}
+
 // When each crate is first hit, earliest first.
 pub fn knocks(attempt: Attempt) -> Map<Fruit, Time> {
+  // No crate goes over unless somebody is in it at that moment.
+  claim every fruit, time in result {
+    time <= attempt.duration() and any spot in pose(attempt, time) { fruit_at(spot) == fruit }
+  }
+
+  // Whatever fruit a carrier can complain of has gone over.
+  claim every place: Place {
+    if landing(attempt, place) is some(fruit) { result.has(fruit) }
+  }
+
   var found = Map<Fruit, Time>()
   for step in 0..=attempt.duration().ceil_div(40) {
     time = min(step * 40, attempt.duration())

@@ -7,10 +7,18 @@ import ./stall { knocks }
 pub const notch = 50
 
 // Nothing happens in the first two metres, so the film skips them.
-pub fn first_frame(attempt: Attempt) -> Time { (2 * metre / attempt.speed).round_down(notch) }
+pub fn first_frame(attempt: Attempt) -> Time {
+  claim result < attempt.shouted_at() and not attempt.is_in_van(result) and result % notch == 0
+
+  (2 * metre / attempt.speed).round_down(notch)
+}
 
 // It runs on a little, for the fruit to stop rolling.
-pub fn last_frame(attempt: Attempt) -> Time { attempt.duration().round_up(notch) + 1500 }
+pub fn last_frame(attempt: Attempt) -> Time {
+  claim result > attempt.duration() and result % notch == 0
+
+  attempt.duration().round_up(notch) + 1500
+}
 
 // Who has heard the shout and hasn't yet passed it on.
 pub fn messenger(attempt: Attempt, time: Time) -> Place? {

@@ -1,12 +1,32 @@
 // What each carrier told the paper. The names, figures and fruit all come from the attempt.
 import random
-import ./attempt { Attempt, centimetre, is_flattened }
+import ./attempt { Attempt, centimetre, is_flattened, squash_carries_over }
 import ./crew { Place, crew_size, first_name_of }
 import ./stall { landing }
 
 type Mishap = nudged | deafened | late | hit_van | piled_on_van | piled_on(latecomer: Place)
 
+spec fn is_pile_up(attempt: Attempt, first: Int, last: Int) -> Bool {
+  every place, squash in attempt.squashes() {
+    if first <= place <= last { is_flattened(squash) }
+  }
+}
+
 fn mishap(attempt: Attempt, place: Place) -> Mishap {
+  // Only the late make excuses, and of the rest, only the flattened complain of a pile-up.
+  claim (result is :late) == attempt.is_late(place)
+  claim result is :late
+    or (result is :nudged | :deafened) != is_flattened(attempt.squashes()[place])
+
+  // Nobody blames a carrier or a van that didn't start their own pile-up.
+  claim if result is :piled_on(latecomer) {
+    latecomer < place and attempt.is_late(latecomer) and is_pile_up(attempt, latecomer, place)
+  }
+
+  claim if result is :hit_van | :piled_on_van {
+    attempt.hits_van() and is_pile_up(attempt, 0, place)
+  }
+
   squashes = attempt.squashes()
   if attempt.is_late(place) { return :late }
   if not is_flattened(squashes[place]) {
@@ -15,6 +35,10 @@ fn mishap(attempt: Attempt, place: Place) -> Mishap {
 
   // Nobody is flattened without a cause, so the pile-up leads back to a latecomer or to the van.
   for earlier in reverse 0..place {
+    invariant is_pile_up(attempt, earlier, place) and not attempt.is_late(earlier)
+
+    proof squash_carries_over(attempt, earlier + 1)
+
     if attempt.is_late(earlier) { return :piled_on(earlier) }
   }
 

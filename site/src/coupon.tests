@@ -1,13 +1,8 @@
 import test_tabs { BrowserTab, css, open_tab, wait }
 import ./day { Day }
-import ./reading { numbers_in, printed_rows }
+import ./reading { numbers_in, printed_rows, send_coupon }
 
 with test_tabs
-
-fn accuse(tab: BrowserTab, who: Str) {
-  tab.type("Bib number or name", who)
-  tab.click("Accuse")
-}
 
 // Does what the caption says, using only what's printed.
 fn read_off_the_dawdler(tab: BrowserTab) -> List<Text> {
@@ -31,7 +26,7 @@ test "the dawdler can be read off the chart, this year and next" {
   set_time_limit(120s)
   tab = open_tab("/")
   expect read_off_the_dawdler(tab) == ["21"]
-  accuse(tab, "21")
+  send_coupon(tab, "21")
   expect tab.texts(css("h1")) == ["It was Una Doyle"]
   expect tab.is_visible("Una Doyle, bib 21, starts a streak in all 200 rows. You win the melon.")
 
@@ -40,7 +35,7 @@ test "the dawdler can be read off the chart, this year and next" {
   expect tab.count(css(".bib, .accused")) == 0
   [next] = read_off_the_dawdler(tab) else panic("the chart should point at one carrier")
   expect next != "21"
-  accuse(tab, next)
+  send_coupon(tab, next)
   expect tab.is_visible("Stop press")
 }
 
@@ -53,7 +48,7 @@ test "a wrong name gets a correction, red dots and an alibi" {
   }
 
   tab = open_tab("/")
-  accuse(tab, " PAM ")
+  send_coupon(tab, " PAM ")
   expect times_late > 10
   expect tab.has_text(
     css(".verdict"),
@@ -76,14 +71,14 @@ test "a wrong name gets a correction, red dots and an alibi" {
 
 test "accusing somebody twice costs only one apology" {
   tab = open_tab("/")
-  for who in ["1", "2", "Ada Plumb", "doyle"] { accuse(tab, who) }
+  for who in ["1", "2", "Ada Plumb", "doyle"] { send_coupon(tab, who) }
   expect tab.has_text(css(".verdict"), "less the cost of 2 apologies.")
 }
 
 test "a blank, unknown or vague entry accuses nobody" {
   set_time_limit(120s)
   tab = open_tab("/")
-  accuse(tab, each("", "41", "Zebedee", "an"))
+  send_coupon(tab, each("", "41", "Zebedee", "an"))
   expect tab.count(css(".objection")) == 1 and tab.count(css(".verdict")) == 0
 }
 

@@ -41,3 +41,8 @@ pub fn click_row(tab: BrowserTab, index: Int) {
   tab.pointer_down()
   tab.pointer_up()
 }
+
+pub fn send_coupon(tab: BrowserTab, who: Str) {
+  tab.type("Bib number or name", who)
+  tab.click("Accuse")
+}

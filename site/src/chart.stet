@@ -12,23 +12,28 @@ type Tool = mouse | finger | keys
 
 var tool = Tool.mouse
 
+// A click's own position is rounded to a whole pixel, which can be in the next row.
+var released_at: Point? = none
+
 fn tool_of(event: PointerEvent) -> Tool {
   if event.touch { :finger } else { :mouse }
 }
 
-fn point(event: PointerEvent) {
-  reader.point_at(reader.layout.dot_at(Point { x: event.x, y: event.y } * (width / event.width)))
+fn on_chart(event: PointerEvent) -> Point {
+  Point { x: event.x, y: event.y } * (width / event.width)
 }
+
+fn point(at: Point) { reader.point_at(reader.layout.dot_at(at, edition.rows)) }
 
 fn hover(event: PointerEvent) {
   // The keys can scroll the chart under a resting mouse, which then reports a move.
   if @tool == :keys and event.dx == 0.0 and event.dy == 0.0 { return }
   @tool = tool_of(event)
-  if @tool == :mouse { point(event) }
+  if @tool == :mouse { point(on_chart(event)) }
 }
 
 fn click(event: PointerEvent) {
-  point(event)
+  point(@released_at.take() else on_chart(event))
   if @tool == :mouse { reader.replay_pointed() }
 }
 
@@ -79,6 +84,7 @@ pub view Chart() {
       role="presentation"
       on.pointerdown={@tool = tool_of(event)}
       on.pointermove={hover(event)}
+      on.pointerup={@released_at = on_chart(event)}
       on.pointerleave={if @tool == :mouse { reader.point_at(none) }}
       on.click={click(event)}
     >

@@ -3,7 +3,7 @@ import ./attempt { Attempt, metre }
 import ./crew { Place, Shouter, crew_size }
 import ./day { Day }
 import ./geometry { Point }
-import ./inquiry { row_of }
+import ./inquiry { Row, row_of }
 import ./orders { Order, turns_of }
 
 pub const width = 780.0
@@ -94,18 +94,31 @@ pub fn Layout.centre(self, dot: Dot) -> Point {
   @starts[dot.index] + Point { x: column_x(dot.place) }
 }
 
-// The nearest dot, or none over a margin or a heading.
-pub fn Layout.dot_at(self, point: Point) -> Dot? {
+// The dot whose ink is at this point, since a fat one reaches more than halfway to its neighbours.
+// On bare paper it's the nearest dot, or none over a margin or a heading.
+pub fn Layout.dot_at(self, point: Point, rows: [Row]) -> Dot? {
+  nearby = @dots_near(point)
+  inked =
+    nearby.first_where(dot => @distance(dot, point) <= dot_radius(rows[dot.index].dots[dot.place]))
+  if inked is not none { return inked }
   if not @blocks.any(block => block.top <= point.y <= block.bottom) { return none }
   if point.x < margin - column_width / 4.0 { return none }
-
-  nearest_in_rows = List.filled_by(@starts.size, index => {
-    column = (point.x - @starts[index].x) / column_width
-    Dot { index, place: column.floor().to_int_clamped(0, crew_size - 1) }
-  })
-
-  nearest_in_rows.min_by(dot => (@centre(dot) - point).length())
+  nearby.first()
 }
+
+// The nearest dot of each row that passes close by, nearest first.
+fn Layout.dots_near(self, point: Point) -> List<Dot> {
+  var dots = List<Dot>()
+  for index, start in @starts {
+    if (start.y - point.y).abs() > column_width { continue }
+    column = (point.x - start.x) / column_width
+    dots.push(Dot { index, place: column.floor().to_int_clamped(0, crew_size - 1) })
+  }
+
+  dots.sorted_by(dot => @distance(dot, point))
+}
+
+fn Layout.distance(self, dot: Dot, point: Point) -> F64 { (@centre(dot) - point).length() }
 
 // Moves by rows as they're printed, and stops at the chart's edges.
 pub fn Layout.step(self, dot: Dot, down: Int, right: Int) -> Dot {

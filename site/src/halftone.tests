@@ -1,3 +1,5 @@
+import ./samples { tidy }
+
 test "a harder squash makes a fatter dot" (squash: u16, extra: u16) {
   expect dot_radius(Int(squash) * 1000) < dot_radius((Int(squash) + extra + 1) * 1000)
 }
@@ -47,4 +49,36 @@ test "the rows are laid out from top to bottom in the order that they're ranked"
   heights = layout.ranking.map(index => layout.starts[index].y)
   for rank in 1..200 { expect heights[rank] - heights[rank - 1] > 3.5 }
   expect 0.0 < heights[0] and heights[199] < 820.0
+}
+
+test "pointing at any of the 8,000 dots picks it, unless a neighbour's ink is there too" {
+  set_time_limit(120s)
+  attempts = Day(1974).attempts
+  rows = attempts.map(row_of)
+  layout = Layout(attempts, each(:time, :gap, :speed, :shouter))
+  for index, row in rows {
+    for place, squash in row.dots {
+      dot = Dot { index, place }
+      expect layout.dot_at(layout.centre(dot), rows) == dot
+      for (x, y) in [(1.0, 0.0), (-1.0, 0.0), (0.0, 1.0), (0.0, -1.0), (0.8, 0.6), (-0.8, -0.6)] {
+        reach = dot_radius(squash) * 0.95
+        rim = layout.centre(dot) + Point { x, y } * reach
+        picked = layout.dot_at(rim, rows) else panic("there's ink here")
+        if picked != dot {
+          distance = (layout.centre(picked) - rim).length()
+          expect distance <= dot_radius(rows[picked.index].dots[picked.place]) and distance <= reach
+        }
+      }
+    }
+  }
+}
+
+test "bare paper picks the nearest dot, but a margin or a heading picks none" {
+  attempts = List.filled(200, tidy())
+  (layout, rows) = (Layout(attempts, :time), attempts.map(row_of))
+  dot = Dot { index: 50, place: 7 }
+  expect layout.dot_at(layout.centre(dot) + Point { x: each(-3.0, 3.0), y: each(-3.0, 3.0) }, rows)
+    == dot
+  expect layout.dot_at(Point { x: 49.0, y: 400.0 }, rows) is none
+  expect layout.dot_at(Point { x: 400.0, y: 21.0 }, rows) is none
 }

@@ -1,6 +1,6 @@
 import test_tabs { css, open_blank_tab, open_tab, wait }
 import ./day { Day }
-import ./reading { point_at_dot, printed_rows }
+import ./reading { dot_position, point_at_dot, printed_rows }
 
 with test_tabs
 
@@ -26,6 +26,20 @@ test "pointing at a dot quotes its carrier, however the rows are sorted" {
 
   tab.hover(css("h1"))
   expect tab.count(css("#interview")) == 0
+}
+
+test "the pointer finds its dot in every row and every column, on a desk or a phone" {
+  set_time_limit(120s)
+  (window_width, order) = each((1280, "Gap length"), (360, "Who was shouting"))
+  tab = open_tab("/")
+  tab.resize(window_width, 900)
+  tab.click(order)
+  for index, attempt in Day(1974).attempts {
+    bib = attempt.line_up[index % 40]
+    point_at_dot(tab, index, index % 40)
+    expect tab.texts(css("#interview h3, .particulars"))
+      == ["{name_of(bib)}, bib {bib}", "Attempt {index + 1}: {particulars(attempt)}"]
+  }
 }
 
 test "the arrow keys follow the printed rows and stop at the edges" {
@@ -62,4 +76,39 @@ test "a tapped quote stays until something else is touched" {
   expect tab.is_visible(css("#interview"))
   tab.tap(css("h1"))
   expect tab.count(css("#interview")) == 0
+}
+
+test "a finger finds its dot on a phone, where rows are under two pixels apart" {
+  set_time_limit(120s)
+  tab = open_blank_tab()
+  tab.add_touch_screen()
+  tab.resize(360, 900)
+  tab.visit("/")
+  tab.tap("Who was shouting")
+  attempts = Day(1974).attempts
+  for place in 0..40 {
+    attempt = attempts[place * 5]
+    bib = attempt.line_up[place]
+    (x, y) = dot_position(tab, place * 5, place)
+    tab.finger_down(css("#chart"), x, y)
+    tab.finger_up()
+    expect tab.texts(css("#interview h3, .particulars"))
+      == ["{name_of(bib)}, bib {bib}", "Attempt {attempt.number}: {particulars(attempt)}"]
+    tab.tap(css("figcaption"))
+  }
+}
+
+test "a click replays the row that's being quoted, even at the very edge of a dot" {
+  set_time_limit(120s)
+  tab = open_tab("/")
+  tab.set_reduced_motion(true)
+  (x, y) = dot_position(tab, 50, 20)
+  for step in 0..16 {
+    tab.point_at(css("#chart"), x + 4.0, y + F64(step) * 0.3)
+    quoted = tab.texts(css(".particulars"))[0]
+    tab.pointer_down()
+    tab.pointer_up()
+    expect tab.texts(css("dialog h2")) == [quoted.cut(':').0]
+    tab.press("escape")
+  }
 }

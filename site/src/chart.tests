@@ -1,7 +1,7 @@
 import test_tabs { BrowserTab, css, open_tab }
 import ./attempt { Attempt }
 import ./day { Day }
-import ./reading { numbers_in, printed_rows }
+import ./reading { numbers_at, printed_rows }
 
 with test_tabs
 
@@ -65,8 +65,8 @@ test "each line of bibs is printed in the space above its own forty rows" {
   rows = printed_rows(tab)
   for block in 0..5 {
     heading = ".line-up:nth-child({block + 1})"
-    y = numbers_in(tab.attribute(css(heading), "transform") else "")[1]
-      + numbers_in(tab.attribute(css("{heading} .bib:last-child"), "y") else "")[0]
+    y = numbers_at(tab, heading, "transform")[1]
+      + numbers_at(tab, "{heading} .bib:last-child", "y")[0]
     above = if block == 0 { 0.0 } else { rows[block * 40 - 1].y }
     expect above + 10.0 < y < rows[block * 40].y - 10.0
   }

@@ -1,6 +1,6 @@
 import test_tabs { BrowserTab, css, open_tab, wait }
 import ./day { Day }
-import ./reading { numbers_in, printed_rows, send_coupon }
+import ./reading { numbers_at, numbers_in, printed_rows, send_coupon }
 
 with test_tabs
 
@@ -67,6 +67,16 @@ test "a wrong name gets a correction, red dots and an alibi" {
     tab.attribute(css(".carriers > :nth-child({places[0] + 1})"), "transform") else ""
   )
   expect tag == pam[..2]
+}
+
+test "the red dots stay on their rows when those are sorted" {
+  set_time_limit(120s)
+  tab = open_tab("/")
+  send_coupon(tab, "16")
+  tab.click("Who was shouting")
+  for row in printed_rows(tab) {
+    expect numbers_at(tab, ".accused :nth-child({row.index + 1})", "style")[..2] == [row.x, row.y]
+  }
 }
 
 test "accusing somebody twice costs only one apology" {

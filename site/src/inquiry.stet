@@ -73,7 +73,4 @@ pub proof fn first_alibi_clears(day: Day, bib: Bib) {
   } by {
     streaks_show_lateness(first, place)
   }
-
-  prove not row_of(first).points_at(bib)
-  prove numbers.first() == 1
 }

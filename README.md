@@ -33,34 +33,66 @@ and sets the pace, which gives the other pictures their shapes.
 
 ## The rules, and how they're checked
 
-**The dragon never comes apart.** It's proved that at every moment of any attempt there are forty
-carriers, in order, 30 to 80 cm apart along the kerb, and that none goes through the rear van. Once
-they've buckled sideways, neighbours are still never more than the 115 cm of cloth apart. Drawing the
-cloth between them, and missing the front van, are only tested.
+The proofs are about the numbers that the page is given. That it draws them is only tested, by
+reading its SVG back. Nothing proves that the page never panics.
+
+**The dragon never comes apart.**
+
+- *Proved,* for every moment of any attempt: there are forty carriers, in order, 30 to 80 cm apart
+  along the kerb, and none goes through the rear van. Once they've buckled sideways, neighbours are
+  still never more than the 115 cm of cloth apart. The head and the tail are on the end carriers and
+  turn with them, and the tail is no longer than the room behind it.
+- *Only tested:* drawing the cloth, the head and the tail in those places.
+
+**It parks between the vans.**
+
+- *Proved:* the nose, 1.9 m ahead of the front carrier, ends up behind the front van. Until it's
+  within a centimetre of clearing that van, nobody in the front half is squashed.
+- *Only tested:* that the carriers and the head swing wide enough to miss the front van, on real days
+  and on generated attempts. The flame is tested on real days alone, of generated years too.
 
 **Dots, quotes and replays come from the same attempt.** All three are worked out from one `Attempt`.
-It's proved that the replay's pose puts each carrier where the simulation has them along the kerb, to
-the centimetre, that the room between two carriers shrinks by just the squash until it's down to
-30 cm, and that the simulation ends on the row's squashes. That the page draws those numbers, and
-that the quotes have the right causes, names, figures and fruit, is only tested.
 
-**The dawdler can be found from the chart alone.** It's proved that in any year one carrier is late
-in all 200 attempts, and that they and nobody else start a streak in every row. The coupon is judged
-by that rule, from the rows' squashes and bibs, and is never told the answer. That it also shows to
-the eye, as a solid stripe under the same bib for all five shouters, is only tested: for thirty years
-from the dots' sizes, and for two from the page's own SVG.
+- *Proved of the replay:* it puts each carrier where the simulation has them along the kerb, to the
+  centimetre. The room between two carriers shrinks by just the squash until it's down to 30 cm. The
+  film starts before the shout or the crash, and ends on the row's squashes.
+- *Proved of the quotes' facts:* only the late are given excuses, and a pile-up is traced to a late
+  carrier, or the van, with everybody in between flattened. The crate that a carrier ends up in is
+  one that the replay upsets, and no crate goes over without somebody in it.
+- *Only tested:* turning those facts into words, which for the fruit covers every quote of two years.
+  So is that next year's paper has its own quotes, replays, sorting and figures.
+- *Only tested:* that pointing picks the right dot. The centre and rim of all 8,000 are tried in each
+  order. In the browser, a mouse tries every row and column, and a finger tries forty dots. Where
+  dots overlap, or on bare paper, the nearest wins.
 
-**Sorting loses nothing.** It's proved that each order ranks every attempt once, in rising order of
-its measure. That each tab has the right measure, and prints the rows in that order, is only tested.
+**The dawdler can be found from the chart alone.**
+
+- *Proved,* for any year: the attempts are numbered 1 to 200, and each has every bib once. One
+  carrier is late in all of them. They and nobody else start a streak in every row, and their dot is
+  always fat enough to print solid. Each shouter has a block, and the bibs that head it are those of
+  all that shouter's attempts.
+- *Proved of the coupon's rule,* which reads the rows' squashes and bibs and is never told the answer:
+  it accepts the dawdler alone, and anybody else's alibi is an attempt in which they weren't late.
+- *Checked on every call:* that the dawdler alone starts a solid stripe in all five blocks, with a
+  column that isn't solid on its left. The check is proved right, and no paper is printed without
+  passing it. A day that failed would be dealt again, and the page would panic after ten deals.
+- *Only tested:* that the first deal passes, as it has in every year tried, that a solid dot is drawn
+  with a radius of at least 4.5, and that each line of bibs is printed over its own rows.
+
+**Sorting loses nothing.**
+
+- *Proved:* each order ranks every attempt once, in rising order of its measure, and ties stay as
+  they happened. A shouter's block has all of their attempts, once each, and no others.
+- *Only tested:* that each tab has the right measure, and prints the rows in that order.
 
 The simulation is also tested against a plain model that walks the crew a millisecond at a time. The
-peel, the camera, the fruit, the controls and the story's figures are only tested.
+peel, the camera, the rolling fruit, the controls and the story's figures are only tested.
 
 ## The code, in site/src
 
 | | |
 |-|-|
-| The rules, with no vars or views | `attempt`, `day`, `conditions`, `crew`, `inquiry`, `buckle`, `stall`, `quotes`, `orders` |
+| The rules, with no vars or views | `attempt`, `day`, `conditions`, `crew`, `inquiry`, `stripes`, `buckle`, `skeleton`, `stall`, `quotes`, `orders` |
 | Layout and timing, likewise | `halftone`, `film`, `camera`, `peel`, `geometry` |
 | The state | `edition`, `reader` |
 | The front page | `app`, `columns`, `picture`, `chart`, `axes`, `interview`, `portrait`, `coupon` |

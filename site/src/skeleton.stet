@@ -29,8 +29,8 @@ pub fn Skeleton.new(attempt: Attempt, time: Time) -> Skeleton {
   claim 90 <= result.tail_length <= carriers[0].x
 
   spots = pose(attempt, time)
-  ribs =
-    List.filled_by(crew_size, place => Rib { spot: spots[place], facing: facing_at(spots, place) })
+  var ribs = List<Rib>()
+  for place, spot in spots { ribs.push(Rib { spot, facing: facing_at(spots, place) }) }
   Skeleton {
     head: ribs[crew_size - 1],
     tail: ribs[0],

@@ -27,6 +27,15 @@ test "nobody blames a van or a carrier that wasn't in their pile-up" (
   }
 }
 
+// Neither is flattened. The tail dents the van in attempt 83, and the third carrier walks into a
+// pile-up in attempt 14.
+test "a carrier who crashed doesn't boast of stopping" {
+  (index, place) = each((82, 0), (13, 2))
+  attempt = Day(1974).attempts[index]
+  expect attempt.hits_van() and attempt.squashes()[..place].all(is_flattened)
+  expect not quote(attempt, place).contains("I stopped beautifully")
+}
+
 test "quotes give the real neighbours and figures" {
   expect accusations(late_at(10), 12, "Keith")
     .has("I was the filling in a sandwich of Lil and Norma.")

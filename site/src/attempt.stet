@@ -126,6 +126,11 @@ pub fn Attempt.squashes(self) -> List<Int> { @at(@duration()).map(carrier => car
 pub fn Attempt.is_in_van(self, time: Time) -> Bool { @at(time)[0].position == tail_room }
 pub fn Attempt.hits_van(self) -> Bool { @is_in_van(@duration()) }
 
+// The van or a neighbour stopped this carrier short of where the shout would have.
+pub spec fn Attempt.crashes(self, place: Place) -> Bool {
+  @at(@duration())[place].position > @unhindered(place, @heard_at(place))
+}
+
 // By the end, each carrier has had their own delay's worth, and whatever the last had no room for.
 pub proof fn squash_carries_over(attempt: Attempt, place: Place) {
   require place > 0

@@ -27,6 +27,10 @@ fn mishap(attempt: Attempt, place: Place) -> Mishap {
     attempt.hits_van() and is_pile_up(attempt, 0, place)
   }
 
+  // Whoever dents the van owns up, and just those who stopped by themselves say nothing of a crash.
+  claim result is :late or (result is :hit_van) == (place == 0 and attempt.hits_van())
+  claim result is :late | :hit_van or (result is :nudged | :deafened) != attempt.crashes(place)
+
   squashes = attempt.squashes()
   if attempt.is_late(place) { return :late }
   if not is_flattened(squashes[place]) {

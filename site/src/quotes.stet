@@ -4,7 +4,14 @@ import ./attempt { Attempt, centimetre, is_flattened, squash_carries_over }
 import ./crew { Place, crew_size, first_name_of }
 import ./stall { landing }
 
-type Mishap = nudged | deafened | late | hit_van | piled_on_van | piled_on(latecomer: Place)
+type Mishap =
+  | nudged
+  | deafened
+  | late
+  | hit_van
+  | hit_pile_up
+  | piled_on_van
+  | piled_on(latecomer: Place)
 
 spec fn is_pile_up(attempt: Attempt, first: Int, last: Int) -> Bool {
   every place, squash in attempt.squashes() {
@@ -13,27 +20,28 @@ spec fn is_pile_up(attempt: Attempt, first: Int, last: Int) -> Bool {
 }
 
 fn mishap(attempt: Attempt, place: Place) -> Mishap {
-  // Only the late make excuses, and of the rest, only the flattened complain of a pile-up.
+  // Only the late make excuses. Of the rest, whoever dents the van owns up.
   claim (result is :late) == attempt.is_late(place)
-  claim result is :late
-    or (result is :nudged | :deafened) != is_flattened(attempt.squashes()[place])
+  claim result is :late or (result is :hit_van) == (place == 0 and attempt.hits_van())
 
-  // Nobody blames a carrier or a van that didn't start their own pile-up.
+  // The others complain of a crash just if they had one, and of being piled on just if flattened.
+  claim result is :late | :hit_van or (result is :nudged | :deafened) != attempt.crashes(place)
+  claim result is :late | :hit_van
+    or (result is :piled_on(_) | :piled_on_van) == is_flattened(attempt.squashes()[place])
+
+  // Nobody blames a carrier or a van that didn't start their own pile-up, or a distant band.
   claim if result is :piled_on(latecomer) {
     latecomer < place and attempt.is_late(latecomer) and is_pile_up(attempt, latecomer, place)
   }
 
-  claim if result is :hit_van | :piled_on_van {
-    attempt.hits_van() and is_pile_up(attempt, 0, place)
-  }
-
-  // Whoever dents the van owns up, and just those who stopped by themselves say nothing of a crash.
-  claim result is :late or (result is :hit_van) == (place == 0 and attempt.hits_van())
-  claim result is :late | :hit_van or (result is :nudged | :deafened) != attempt.crashes(place)
+  claim if result is :piled_on_van { attempt.hits_van() and is_pile_up(attempt, 0, place) }
+  claim if result is :deafened { attempt.is_deafened(place) }
 
   squashes = attempt.squashes()
   if attempt.is_late(place) { return :late }
+  if place == 0 and attempt.hits_van() { return :hit_van }
   if not is_flattened(squashes[place]) {
+    if place > 0 and is_flattened(squashes[place - 1]) { return :hit_pile_up }
     return if attempt.is_deafened(place) { :deafened } else { :nudged }
   }
 
@@ -46,7 +54,7 @@ fn mishap(attempt: Attempt, place: Place) -> Mishap {
     if attempt.is_late(earlier) { return :piled_on(earlier) }
   }
 
-  if place == 0 { :hit_van } else { :piled_on_van }
+  :piled_on_van
 }
 
 pub fn quote(attempt: Attempt, place: Place) -> Text {
@@ -55,6 +63,7 @@ pub fn quote(attempt: Attempt, place: Place) -> Text {
     :deafened => band_complaints(attempt, place)
     :late => excuses(attempt, place)
     :hit_van => bumper_reports(attempt)
+    :hit_pile_up => collision_reports(attempt, place)
     :piled_on_van => van_complaints(attempt, place)
     :piled_on(latecomer) => accusations(attempt, place, neighbour(attempt, latecomer))
   }
@@ -121,6 +130,16 @@ fn bumper_reports(attempt: Attempt) -> List<Text> {
     "‘Back a bit,’ says {attempt.shouter.in_passing}. There was no more bit.",
     "You can read the van’s number plate off my trousers.",
     "I found the van. You’re welcome.",
+  ]
+}
+
+fn collision_reports(attempt: Attempt, place: Place) -> List<Text> {
+  last = neighbour(attempt, place - 1)
+  [
+    "I was stopped by {last}. The message came later.",
+    "Nobody told me there was a heap.",
+    "I reversed into something soft, and it turned out to be {last}.",
+    "‘Stop,’ says {last}. From underneath me.",
   ]
 }
 

@@ -4,10 +4,10 @@ import ./samples { cramped, late_at, tidy }
 import ./stall { Fruit, knocks }
 
 test "each carrier complains of what happened to them" {
-  expect [9, 10, 11, 12, 13].map(place => mishap(late_at(10), place))
-    == [:nudged, :late, :piled_on(10), :piled_on(10), :nudged]
-  expect [0, 1, 3, 4].map(place => mishap(cramped(), place))
-    == [:hit_van, :piled_on_van, :piled_on_van, :nudged]
+  expect [9, 10, 11, 12, 13, 14].map(place => mishap(late_at(10), place))
+    == [:nudged, :late, :piled_on(10), :piled_on(10), :hit_pile_up, :nudged]
+  expect [0, 1, 3, 4, 5].map(place => mishap(cramped(), place))
+    == [:hit_van, :piled_on_van, :piled_on_van, :hit_pile_up, :nudged]
   expect mishap(Attempt { ..tidy(), delays: [300; 40] }, 5) == :deafened
 }
 
@@ -39,6 +39,7 @@ test "a carrier who crashed doesn't boast of stopping" {
 test "quotes give the real neighbours and figures" {
   expect accusations(late_at(10), 12, "Keith")
     .has("I was the filling in a sandwich of Lil and Norma.")
+  expect collision_reports(late_at(10), 13).has("I was stopped by Mo. The message came later.")
   expect excuses(late_at(10), 10).has("It was 1.5 seconds. People have no patience nowadays.")
   expect grumbles(tidy(), 39).has("I was brushed by the dragon’s head. Brushed! At my age!")
   expect grumbles(tidy(), 0).has("It’s 10 centimetres today. Where does it end?")

@@ -1,5 +1,7 @@
+import test_tabs { BrowserTab, css, open_tab, wait }
 import ./day { Day }
 import ./film { messenger }
+import ./reading { click_row }
 
 test "the film begins and ends wide, and even a phone keeps the shout in view" {
   width = close_up_width(360)
@@ -12,4 +14,20 @@ test "the film begins and ends wide, and even a phone keeps the shout in view" {
       expect shot.left < F64(attempt.at(time)[place].position / centimetre) < shot.left + shot.width
     }
   }
+}
+
+fn check_headroom(tab: BrowserTab, parts: Str) {
+  frame = tab.bounding_box(css("#street"))
+  for part in tab.bounding_boxes(css(parts)) {
+    expect frame.y <= part.y and part.y + part.height <= frame.y + frame.height
+  }
+}
+
+test "a phone on its side shows the stall and the shouter's words" with test_tabs {
+  tab = open_tab("/")
+  tab.resize(844, 340)
+  tab.set_frame_rate(4)
+  click_row(tab, 0)
+  wait(5s)
+  check_headroom(tab, ".crate rect, .balloon")
 }

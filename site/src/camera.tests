@@ -1,7 +1,8 @@
+import random
 import test_tabs { BrowserTab, css, open_tab, wait }
 import ./day { Day }
 import ./film { messenger }
-import ./reading { click_row }
+import ./reading { click_row, send_coupon }
 
 test "the film begins and ends wide, and even a phone keeps the shout in view" {
   width = close_up_width(360)
@@ -30,4 +31,24 @@ test "a phone on its side shows the stall and the shouter's words" with test_tab
   click_row(tab, 0)
   wait(5s)
   check_headroom(tab, ".crate rect, .balloon")
+}
+
+// Attempt 48 throws the dawdler, who's labelled once accused, deep into the stall.
+test "however the window is reshaped, the top and bottom of the action are in view" with test_tabs {
+  set_time_limit(120s)
+  attempt = Day(1974).attempts[47]
+  tab = open_tab("/")
+  tab.set_frame_rate(4)
+  send_coupon(tab, "21")
+  click_row(tab, 47)
+  wait(3s)
+
+  var rng = random.new(1)
+  for time in first_frame(attempt)..=last_frame(attempt) by 250 {
+    window_width = rng.between(320, 2000)
+    tab.resize(window_width, rng.between(280, 1100))
+    tab.type("Moment", "{time}")
+    wait(500ms)
+    check_headroom(tab, ".dragon, .crate rect, .balloon")
+  }
 }

@@ -9,7 +9,9 @@ pub Shot is vector
 
 pub const wide_shot = Shot { left: -580.0, width: 4640.0 }
 
+// The action reaches from the balloons over the stall to the head as it passes the front van.
 const middle_y = -40.0
+const action_height = 940.0
 
 // The point that's shown halfway down the frame's left edge.
 pub fn Shot.left_edge(self) -> Point { Point { x: @left, y: middle_y } }
@@ -19,14 +21,19 @@ pub fn Shot.view_box(self) -> Text {
   "{@left.round_to(1)} {middle_y - 1.0} {@width.round_to(1)} 2"
 }
 
-// A small screen needs a closer look.
-pub fn close_up_width(window_width: Int) -> F64 { (F64(window_width) * 2.3).clamp(1400.0, 3000.0) }
+// A small frame needs a closer look, but a shallow one has to stand back to get the action in.
+pub fn close_up_width(frame_width: F64, frame_height: F64) -> F64 {
+  legible = (frame_width * 2.5).clamp(1400.0, 3000.0)
+  min(max(legible, action_height * frame_width / max(frame_height, 1.0)), wide_shot.width)
+}
 
 pub fn shot_at(attempt: Attempt, time: Time, width: F64) -> Shot {
   opening = F64(first_frame(attempt))
   closeness = ease(F64(time), opening + 200.0, opening + 1600.0)
     - ease(F64(time), F64(attempt.duration()), F64(last_frame(attempt)))
-  close_up = Shot { left: max(shout_position(attempt, time) - width * 0.45, wide_shot.left), width }
+  left = shout_position(attempt, time) - width * 0.45
+  furthest = wide_shot.left + (wide_shot.width - width)
+  close_up = Shot { left: left.clamp(wide_shot.left, furthest), width }
   wide_shot + (close_up - wide_shot) * closeness
 }
 

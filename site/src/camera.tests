@@ -3,9 +3,10 @@ import test_tabs { BrowserTab, css, open_tab, wait }
 import ./day { Day }
 import ./film { messenger }
 import ./reading { click_row, send_coupon }
+import ./samples { tidy }
 
 test "the film begins and ends wide, and even a phone keeps the shout in view" {
-  width = close_up_width(360)
+  width = close_up_width(324.0, 259.0)
   for attempt in Day(1974).attempts {
     expect shot_at(attempt, first_frame(attempt), width) == wide_shot
     expect shot_at(attempt, last_frame(attempt), width) == wide_shot
@@ -15,6 +16,11 @@ test "the film begins and ends wide, and even a phone keeps the shout in view" {
       expect shot.left < F64(attempt.at(time)[place].position / centimetre) < shot.left + shot.width
     }
   }
+}
+
+test "no frame's close-up runs off the end of the street" (width: u16, height: u16, time: u16) {
+  shot = shot_at(tidy(), Int(time) % 10_000, close_up_width(F64(width), F64(height)))
+  expect -580.001 < shot.left and shot.left + shot.width < 4060.001
 }
 
 fn check_headroom(tab: BrowserTab, parts: Str) {
@@ -49,6 +55,6 @@ test "however the window is reshaped, the top and bottom of the action are in vi
     tab.resize(window_width, rng.between(280, 1100))
     tab.type("Moment", "{time}")
     wait(500ms)
-    check_headroom(tab, ".dragon, .crate rect, .balloon")
+    check_headroom(tab, ".dragon path, .crate rect, .balloon")
   }
 }

@@ -18,7 +18,7 @@
 header { display: flex; flex-wrap: wrap; align-items: center; justify-content: space-between; gap: 0.3rem 1rem }
 header h2 { flex: none; margin: 0; font-size: 2.1rem }
 header p { flex: 1; font-style: italic }
-.frame { border: 2px solid var(--ink) }
+.frame { container-type: inline-size; border: 2px solid var(--ink) }
 
 .controls { display: flex; flex-wrap: wrap; align-items: center; gap: 0.5rem 1rem }
 .controls button { width: 6.5rem }

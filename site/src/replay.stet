@@ -1,5 +1,6 @@
 // The colour supplement, which opens over the page and plays one attempt.
 import icons { Icon }
+import page
 import widgets/dialog
 import ./attempt { Attempt, Time }
 import ./camera { close_up_width, shot_at, wide_shot }
@@ -24,13 +25,19 @@ fn next_frame(edit last: F64) -> Int {
 
 pub view Replay(index: Int, on.close) {
   var is_calm = Window.matches_media("(prefers-reduced-motion: reduce)")
-  var close_up = close_up_width(Window.size().0)
+  var close_up = wide_shot.width
   var flight: Flight? = none
   var age = if @is_calm { grown_at } else { 0 }
   var time: Time = first_frame(edition.attempts[index])
   live attempt = edition.attempts[index]
   live growth = ease(F64(@age), F64(lands_at), F64(grown_at))
   live shot = if @is_calm { wide_shot } else { shot_at(@attempt, @time, @close_up) }
+
+  task fit_camera {
+    await page.watch_rect("#street", found => {
+      if found is some(frame) { @close_up = close_up_width(frame.width, frame.height) }
+    })
+  }
 
   task peel_off {
     var last = await Window.next_frame()

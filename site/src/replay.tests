@@ -60,6 +60,17 @@ test "a second click doesn't close a peeling row, but Escape does" {
   expect tab.count(css("dialog, .strip, .peeled")) == 0
 }
 
+test "with reduced motion, a double click leaves the replay open" {
+  tab = open_tab("/")
+  tab.resize(1366, 1300)
+  tab.set_reduced_motion(true)
+  click_row(tab, 199)
+  wait(150ms)
+  tab.pointer_down()
+  tab.pointer_up()
+  expect tab.texts(css("dialog h2")) == ["Attempt 200"]
+}
+
 test "with reduced motion, nothing flies and the camera keeps still" {
   tab = open_tab("/")
   tab.set_reduced_motion(true)

@@ -71,6 +71,27 @@ test "with reduced motion, a double click leaves the replay open" {
   expect tab.texts(css("dialog h2")) == ["Attempt 200"]
 }
 
+test "a double click anywhere counts as one, and the controls work as soon as they show" {
+  set_time_limit(120s)
+  tab = open_tab("/")
+  tab.resize(800, 1300)
+  tab.set_frame_rate(4)
+  tab.set_reduced_motion(each(false, true))
+  for index in 0..200 by 13 {
+    point_at_dot(tab, index, index % 40)
+    for _ in 0..2 {
+      tab.pointer_down()
+      tab.pointer_up()
+      wait(Duration.from_ms(100 + index))
+    }
+
+    expect tab.texts(css("dialog h2, .controls button")) == ["Attempt {index + 1}", "Pause"]
+    wait(1400ms)
+    tab.click("Stick it back")
+    expect tab.count(css("dialog")) == 0
+  }
+}
+
 test "with reduced motion, nothing flies and the camera keeps still" {
   tab = open_tab("/")
   tab.set_reduced_motion(true)

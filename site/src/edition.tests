@@ -1,4 +1,4 @@
-import test_tabs { BrowserTab, css, open_tab }
+import test_tabs { BrowserTab, css, open_tab, wait }
 import ./buckle { pose }
 import ./crew { name_of }
 import ./film { damage_report, first_frame, last_frame }
@@ -54,6 +54,7 @@ test "next year's paper has its own replays" {
       expect (tab.count(css(".upset circle[fill='{fruit.color}']")) > 0) == upset.has(fruit)
     }
 
+    wait(1s)
     tab.click("Stick it back")
   })
 }

@@ -65,7 +65,20 @@ pub view Replay(index: Int, on.close) {
     if @age < grown_at and @flight is some(flight) {
       <Strip blots={flight.at(F64(@age) / F64(lands_at))} opacity={1.0 - ease(@growth, 0.0, 0.3)}/>
     }
+    <Shield/>
   </dialog.Dialog>
+}
+
+// Catches the second half of a double click, which would close the replay or work its controls.
+view Shield() {
+  var is_up = true
+
+  task lower {
+    await sleep(600ms)
+    @is_up = false
+  }
+
+  if @is_up { <div class="shield"></div> }
 }
 
 view Controls(attempt: Attempt, edit time: Time, is_ready: Bool) {

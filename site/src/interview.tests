@@ -112,3 +112,12 @@ test "a click replays the row that's being quoted, even at the very edge of a do
     tab.press("escape")
   }
 }
+
+test "a press that's dragged off the chart and let go replays nothing" {
+  tab = open_tab("/")
+  point_at_dot(tab, 50, 20)
+  tab.pointer_down()
+  tab.point_at(css("#chart"), tab.bounding_box(css("#chart")).width + 150.0, 300.0)
+  tab.pointer_up()
+  expect tab.count(css("dialog, #interview")) == 0
+}

@@ -82,3 +82,16 @@ test "bare paper picks the nearest dot, but a margin or a heading picks none" {
   expect layout.dot_at(Point { x: 49.0, y: 400.0 }, rows) is none
   expect layout.dot_at(Point { x: 400.0, y: 21.0 }, rows) is none
 }
+
+test "on the chart or off it, a point only picks a dot that's beside it" (
+  order: Order,
+  x: i16,
+  y: i16,
+) {
+  attempts = List.filled_by(200, index => Attempt { ..tidy(), shouter: Shouter.all[index % 5] })
+  layout = Layout(attempts, order)
+  point = Point { x: width / 2.0 + F64(x % 600), y: height / 2.0 + F64(y % 600) }
+  if layout.dot_at(point, attempts.map(row_of)) is some(dot) {
+    expect (layout.centre(dot) - point).length() <= 19.0
+  }
+}

@@ -102,7 +102,7 @@ pub fn Layout.dot_at(self, point: Point, rows: [Row]) -> Dot? {
     nearby.first_where(dot => @distance(dot, point) <= dot_radius(rows[dot.index].dots[dot.place]))
   if inked is not none { return inked }
   if not @blocks.any(block => block.top <= point.y <= block.bottom) { return none }
-  if point.x < margin - column_width / 4.0 { return none }
+  if not (margin - column_width / 4.0 <= point.x <= width) { return none }
   nearby.first()
 }
 

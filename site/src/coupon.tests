@@ -100,3 +100,9 @@ test "a name can be picked from the list, and then sent" {
   tab.press_in("Bib number or name", "enter")
   expect tab.has_text(css(".verdict"), "Gita Rao")
 }
+
+test "Len can be accused by the name that the quotes give him" {
+  tab = open_tab("/")
+  send_coupon(tab, "Len")
+  expect tab.count(css(".objection")) == 0 and tab.has_text(css(".verdict"), "Len Gudgeon")
+}

@@ -4,3 +4,22 @@ test "every carrier is singled out by their number, and by their name" {
     expect search("{bib}") == [bib] and search(name_of(bib)) == [bib]
   }
 }
+
+test "every carrier is singled out by their first name, and by their surname" {
+  bib = each(1..=40)
+  for word in name_of(bib).split(' ') { expect search(word) == [bib] }
+}
+
+// "Will" mustn't accuse Agnes Twill.
+test "a piece of a name finds its carrier just if it's how one of their names begins" {
+  for bib in in_bib_order() {
+    name = name_of(bib).lower_ascii()
+    surname = name[first_name_of(bib).size + 1..]
+    for from in 0..name.size {
+      for to in from + 1..=name.size {
+        piece = name[from..to].trim()
+        expect search(piece).has(bib) == (name.starts_with(piece) or surname.starts_with(piece))
+      }
+    }
+  }
+}

@@ -88,7 +88,7 @@ test "accusing somebody twice costs only one apology" {
 test "a blank, unknown or vague entry accuses nobody" {
   set_time_limit(120s)
   tab = open_tab("/")
-  send_coupon(tab, each("", "41", "Zebedee", "an"))
+  send_coupon(tab, each("", "41", "Zebedee", "an", "pa"))
   expect tab.count(css(".objection")) == 1 and tab.count(css(".verdict")) == 0
 }
 

@@ -46,12 +46,13 @@ pub fn name_of(bib: Bib) -> Str { names[bib - 1] }
 
 pub fn first_name_of(bib: Bib) -> Str { name_of(bib).cut(' ').0 }
 
-// The carriers whose bib is this number, or whose name has this in it.
+// The carriers whose bib is this number, or whose name or surname begins with this.
 pub fn search(query: Str) -> List<Bib> {
   wanted = query.trim().lower_ascii()
   var found = List<Bib>()
   for bib in 1..=crew_size {
-    if wanted.to_int() == bib or name_of(bib).lower_ascii().contains(wanted) { found.push(bib) }
+    is_named = " {name_of(bib)}".lower_ascii().contains(" {wanted}")
+    if wanted.to_int() == bib or is_named { found.push(bib) }
   }
 
   found

@@ -15,3 +15,9 @@ fn check_key(tab: BrowserTab, window_width: Int) {
 }
 
 test "on a phone, the key's dots are the size of the chart's" { check_key(open_tab("/"), 360) }
+
+test "the key's dots are the size of the chart's at any width" {
+  set_time_limit(120s)
+  tab = open_tab("/")
+  for window_width in 320..1600 by 67 { check_key(tab, window_width) }
+}

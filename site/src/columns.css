@@ -5,7 +5,7 @@
 .lead::first-letter { float: left; padding: 0.08em 0.08em 0 0; font-size: 3em; font-weight: 700; line-height: 0.8 }
 
 .key { display: grid; align-content: start; gap: 0.4rem }
-.key svg { width: 100%; max-width: 15rem; fill: var(--ink); font: 700 12px var(--font-heading); text-anchor: middle }
+.key svg { width: 100%; max-width: 15rem; fill: var(--ink); font: 700 13px var(--font-heading); text-anchor: middle }
 .key b, footer b { font-family: var(--font-heading); text-transform: uppercase }
 .key b { color: var(--red) }
 

@@ -1,4 +1,5 @@
 // The rest of the front page: the story, the key to the picture and the small ads.
+import page
 import ./attempt { centimetre, is_flattened }
 import ./edition
 import ./halftone { dot_radius }
@@ -33,19 +34,26 @@ pub view Story() {
 }
 
 pub view Key() {
+  // How many pixels one of the chart's units takes, so that the key's dots can be held against it.
+  var scale = 1.0
+
+  task follow_chart {
+    await next_draw()
+    loop {
+      if page.rect("#chart") is some(chart) { @scale = chart.width / halftone.width }
+      await Window.wait_for(["resize"])
+    }
+  }
+
   <section class="key">
     <h2>"That smudge is a chart"</h2>
     <p>
       "Each row is one attempt, and each dot is one carrier. The fatter the dot, the further the next one tried to walk through them."
     </p>
-    <svg
-      viewBox="0 0 220 36"
-      role="img"
-      aria-label="Dots grow from a squash of 5 cm to one of 300 cm"
-    >
+    <svg height="38" role="img" aria-label="Dots grow from a squash of 5 cm to one of 300 cm">
       for i, centimetres in [5, 25, 75, 300] key i {
-        <circle cx={i * 56 + 24} cy="9" r={dot_radius(centimetres * centimetre)}/>
-        <text x={i * 56 + 24} y="32">"{centimetres} cm"</text>
+        <circle cx="{i * 25 + 11}%" cy="10" r={dot_radius(centimetres * centimetre) * @scale}/>
+        <text x="{i * 25 + 11}%" y="34">"{centimetres} cm"</text>
       }
     </svg>
     <p><b>"Point at a dot"</b> " for a quote."</p>

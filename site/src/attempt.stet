@@ -17,8 +17,9 @@ pub const slack = spacing - tightest
 
 pub const dragon_length = 34 * metre
 
-// How far the head sticks out in front of its carrier.
+// How far the head sticks out in front of its carrier, without its flame and with it.
 const nose_length = 190 * centimetre
+const flame_length = 300 * centimetre
 
 // The dragon starts `run_up` away from the rear van, and its crumpled tail takes up `tail_room`.
 const run_up = 5 * metre
@@ -27,6 +28,9 @@ pub const tail_room = 90 * centimetre
 // Passing the message on takes up to `longest_prompt`, or else at least `shortest_late`.
 pub const longest_prompt = 350
 pub const shortest_late = 900
+
+// On a real day nobody is quicker than this, which the flame relies on to clear the front van.
+pub const reaction_time = 55
 
 pub type Delay = Int where 1 <= it <= longest_prompt or shortest_late <= it <= 2000
 pub type Speed = Int where 700 <= it <= 1400
@@ -156,6 +160,25 @@ pub proof fn dragon_goes_in(attempt: Attempt) {
   claim attempt.at(attempt.duration())[crew_size - 1].position + nose_length < attempt.gap
 
   walks_until_the_shout(attempt, attempt.duration(), crew_size - 1)
+}
+
+// The shouter only waits for the nose. The flame gets in while the shout is being passed on.
+pub proof fn flame_goes_in(attempt: Attempt) {
+  require every delay in attempt.delays { delay >= reaction_time }
+  claim attempt.at(attempt.duration())[crew_size - 1].position + flame_length < attempt.gap
+
+  walks_until_told(attempt, crew_size - 1)
+}
+
+proof fn walks_until_told(attempt: Attempt, place: Place) {
+  require every delay in attempt.delays { delay >= reaction_time }
+  claim attempt.heard_at(place) >= attempt.shouted_at() + place * reaction_time
+  claim attempt.at(attempt.duration())[place].position <= max(
+    attempt.unhindered(place, attempt.shouted_at() + place * reaction_time),
+    tail_room + place * tightest,
+  )
+
+  if place > 0 { walks_until_told(attempt, place - 1) }
 }
 
 // Until the nose is behind the front van, nobody in the front half is squashed, so none of them can

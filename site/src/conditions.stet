@@ -4,7 +4,7 @@
 // `progress` runs from 0 at the first attempt to 1 at the end of the day.
 import math { tau }
 import random { Rng }
-import ./attempt { Delay, Gap, Speed, centimetre, longest_prompt }
+import ./attempt { Delay, Gap, Speed, centimetre, longest_prompt, reaction_time }
 import ./crew { crew_size }
 
 // How far through its cycle each thing is when the day begins.
@@ -35,7 +35,7 @@ pub fn Conditions.speed(self, edit rng: Rng, progress: F64) -> Speed {
 // Carriers beside the band take longer to make themselves heard. Its players slip off to the pub
 // one by one, so the din reaches fewer places as the day goes on.
 pub fn Conditions.prompt_delays(self, edit rng: Rng, progress: F64) -> [Delay; crew_size] {
-  claim every delay in result { delay <= longest_prompt }
+  claim every delay in result { reaction_time <= delay <= longest_prompt }
 
   band_place = 11.0 + @march(progress) * 21.0
   earshot = 7.5 - progress * 5.0
@@ -43,7 +43,8 @@ pub fn Conditions.prompt_delays(self, edit rng: Rng, progress: F64) -> [Delay; c
   var delays: [Delay; crew_size] = [1; crew_size]
   for place in 0..crew_size {
     din = (-((F64(place) - band_place) / earshot).powi(4)).exp()
-    delays[place] = (55.0 + rng.float() * 25.0 + din * 270.0).to_int_clamped(1, longest_prompt)
+    delay = F64(reaction_time) + rng.float() * 25.0 + din * 270.0
+    delays[place] = delay.to_int_clamped(reaction_time, longest_prompt)
   }
 
   delays

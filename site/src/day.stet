@@ -1,6 +1,6 @@
 // A whole day of attempts, made from a seed. One carrier, the dawdler, is late in all of them.
 import random { Rng }
-import ./attempt { Attempt, Delay, shortest_late }
+import ./attempt { Attempt, Delay, reaction_time, shortest_late }
 import ./conditions { Conditions }
 import ./crew { Bib, Place, Shouter, crew_size, in_bib_order, is_whole_crew }
 import ./stripes { starts_stripe_in_every_block, suspects }
@@ -16,6 +16,9 @@ pub type Day { pub readonly attempts: List<Attempt>, dawdler: Bib }
   claim @attempts.size == attempt_count
   claim every index, attempt in @attempts { attempt.number == index + 1 }
   claim every attempt in @attempts { is_whole_crew(attempt.line_up) }
+  claim every attempt in @attempts {
+    every delay in attempt.delays { delay >= reaction_time }
+  }
   claim every shouter: Shouter {
     any attempt in @attempts { attempt.shouter == shouter }
   }

@@ -1,5 +1,5 @@
 import test_tabs { css, open_tab }
-import ./attempt { centimetre }
+import ./attempt { centimetre, reaction_time }
 import ./day { Day }
 import ./reading { click_row }
 import ./samples { tidy }
@@ -40,6 +40,24 @@ test "the head misses the front van in any year" (year: Int, index: u8) {
 // the shout is passed on, unless that's done far faster than on any day.
 test "as far as its nose, the head misses the front van in any attempt" (attempt: Attempt) {
   check_head_misses_van(attempt, reach: 190)
+}
+
+test "the flame misses it too, whenever the crew takes time to react" (attempt: Attempt) {
+  var human = attempt
+  for edit delay in human.delays { delay = max(delay, reaction_time) }
+  check_head_misses_van(human)
+}
+
+test "the flame misses it with the quickest crew, whoever at the front is late" {
+  var attempt = Attempt {
+    ..tidy(),
+    gap: each(28_000_000, 36_000_000),
+    speed: each(700, 1400),
+    delays: [reaction_time; 40],
+  }
+
+  for place in 35..40 { attempt.delays[place] = each(reaction_time, 900, 2000) }
+  check_head_misses_van(attempt)
 }
 
 test "the nose misses the front van when the front of the dragon buckles just behind it" {

@@ -1,7 +1,7 @@
 // The dragon from above. An attempt says how far along the kerb each carrier is, and this adds how
 // far they've been pushed sideways.
 import ./attempt { Attempt, Carrier, Gap, Time, centimetre, slack, spacing }
-import ./crew { crew_size }
+import ./crew { Place, crew_size }
 import ./geometry { Point, ease }
 
 // In centimetres. `x` is from the rear van's bumper, and `y` is from the middle of the parking bay,
@@ -15,6 +15,7 @@ const cloth = 115
 
 const lane_offset = 290.0
 const widest_bulge = 200.0
+const street_reach = 1000
 
 spec fn are_joined(a: Spot, b: Spot) -> Bool {
   (b.x - a.x) * (b.x - a.x) + (b.y - a.y) * (b.y - a.y) <= cloth * cloth
@@ -22,8 +23,10 @@ spec fn are_joined(a: Spot, b: Spot) -> Bool {
 
 // Where every carrier is at one moment, from the tail to the head.
 pub fn pose(attempt: Attempt, time: Time) -> List<Spot> {
+  claim never panics
   claim result.size == crew_size
   claim every place, spot in result { spot.x == attempt.at(time)[place].position / centimetre }
+  claim every spot in result { spot.y.abs() <= street_reach }
 
   // The dragon never comes apart.
   claim every i in 1..crew_size { are_joined(result[i - 1], result[i]) }
@@ -41,7 +44,9 @@ pub fn pose(attempt: Attempt, time: Time) -> List<Spot> {
 // Lets a carrier go sideways only as far as the cloth reaches.
 fn tether(anchor: Spot, wanted: Spot) -> Spot {
   proved require 0 <= wanted.x - anchor.x <= cloth
-  claim result.x == wanted.x and are_joined(anchor, result)
+  proved require anchor.y.abs() <= street_reach and wanted.y.abs() <= street_reach
+  claim never panics
+  claim result.x == wanted.x and are_joined(anchor, result) and result.y.abs() <= street_reach
 
   along = wanted.x - anchor.x
   reach = (cloth * cloth - along * along).isqrt()
@@ -49,11 +54,11 @@ fn tether(anchor: Spot, wanted: Spot) -> Spot {
 }
 
 // The route swings in from the road behind the front van, and there's only room to bulge after it.
-fn sideways(carriers: [Carrier], place: Int, gap: Gap) -> Int {
+fn sideways(carriers: [Carrier], place: Place, gap: Gap) -> Int {
   past_van = F64(carriers[place].position - gap) / F64(centimetre)
   in_road = ease(past_van, -680.0, -20.0)
   route = in_road * lane_offset - (1.0 - in_road) * bulge(carriers, place)
-  (route + fold(carriers[place], place)).to_int_clamped(-1000, 1000)
+  (route + fold(carriers[place], place)).to_int_clamped(-street_reach, street_reach)
 }
 
 // Carriers who have lost room step out to alternate sides, like the pleats of an accordion.
@@ -63,10 +68,10 @@ fn fold(carrier: Carrier, place: Int) -> F64 {
 }
 
 // What the pleats can't take up bends a whole stretch of the body toward the stall.
-fn bulge(carriers: [Carrier], place: Int) -> F64 {
+fn bulge(carriers: [Carrier], place: Place) -> F64 {
   var push = 0.0
   for other in max(place - 3, 0)..min(place + 4, carriers.size) {
-    overflow = F64(max(carriers[other].squash - slack, 0)) / F64(spacing)
+    overflow = F64(max(carriers[other].squash, slack) - slack) / F64(spacing)
     push += overflow * F64(4 - (other - place).abs()) / 3.0
   }
 

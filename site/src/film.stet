@@ -36,6 +36,8 @@ pub fn band_position(attempt: Attempt) -> Int? {
 }
 
 pub fn commentary(attempt: Attempt, time: Time) -> Text {
+  claim never panics
+
   if time >= attempt.duration() { return "The dragon has stopped." }
   place = messenger(attempt, time) else {
     return if attempt.is_in_van(time) {
@@ -54,6 +56,8 @@ pub fn commentary(attempt: Attempt, time: Time) -> Text {
 
 // The figures under the replay, each with its label.
 pub fn damage_report(attempt: Attempt) -> List<(Text, Text)> {
+  claim never panics
+
   squashes = attempt.squashes()
   worst = squashes.max() else panic("the crew isn't empty")
   victim = attempt.line_up[squashes.find(worst) else panic("somebody had the worst of it")]

@@ -58,6 +58,8 @@ fn mishap(attempt: Attempt, place: Place) -> Mishap {
 }
 
 pub fn quote(attempt: Attempt, place: Place) -> Text {
+  claim never panics
+
   lines = match mishap(attempt, place) {
     :nudged => grumbles(attempt, place)
     :deafened => band_complaints(attempt, place)

@@ -12,12 +12,14 @@ pub data Rib { spot: Spot, facing: Point }
 pub data Skeleton { ribs: List<Rib>, head: Rib, tail: Rib, tail_length: Int }
 
 // A facing that wasn't a number would spoil the SVG, and leave that part behind at the rear van.
+// One that pointed at the tail would put the head on backward.
 spec fn is_direction(facing: Point) -> Bool {
-  (facing.x * facing.x + facing.y * facing.y - 1.0).abs() <= 1e-9
+  facing.x > 0.0 and (facing.x * facing.x + facing.y * facing.y - 1.0).abs() <= 1e-9
 }
 
 pub fn Skeleton.new(attempt: Attempt, time: Time) -> Skeleton {
   spec carriers = pose(attempt, time)
+  claim never panics
   claim result.ribs.map(rib => rib.spot) == carriers
   claim every rib in result.ribs { is_direction(rib.facing) }
 

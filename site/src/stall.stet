@@ -38,17 +38,21 @@ pub fn fruit_at(spot: Spot) -> Fruit? {
         and fruit.crate_x() <= spot.x < fruit.crate_x() + crate_width)
   }
 
-  if spot.y - body_reach >= stall_front or spot.x < stall_start { return none }
+  if spot.y >= stall_front + body_reach or spot.x < stall_start { return none }
   Fruit.all.get((spot.x - stall_start) / crate_width)
 }
 
 // The fruit that a carrier ends up in, which their quote names.
 pub fn landing(attempt: Attempt, place: Place) -> Fruit? {
+  claim never panics
+
   fruit_at(pose(attempt, attempt.duration())[place])
 }
 
 // When each crate is first hit, earliest first.
 pub fn knocks(attempt: Attempt) -> Map<Fruit, Time> {
+  claim never panics
+
   // No crate goes over unless somebody is in it at that moment.
   claim every fruit, time in result {
     time <= attempt.duration() and any spot in pose(attempt, time) { fruit_at(spot) == fruit }

@@ -149,7 +149,7 @@ test "the slider pauses the film at the simulated moment, with the dragon in one
   }
 }
 
-// Attempt 1 parks with room to spare, and attempt 23 crumples its tail against the van.
+// Attempt 1 only just dents the van, and attempt 23 piles up against it.
 test "the head and the tail are drawn on the end carriers, from the first frame to the last" {
   set_time_limit(120s)
   index = each(0, 22)
@@ -183,6 +183,13 @@ test "the vans are as far apart as the heading says, and the fruit spills as rep
   expect tab.is_visible("{tab.count(css(".crate.upset"))} crates")
   tab.click("Again")
   expect tab.count(css(".crate.upset")) == 0
+}
+
+test "a van that's reported as spared is never crunched" {
+  tab = open_replay(104)
+  wait(3s)
+  tab.type("Moment", "{last_frame(Day(1974).attempts[104])}")
+  expect tab.is_visible("Spared") and tab.count(css(".crunch")) == 0
 }
 
 test "the fruit in a row's quotes is the fruit that its replay spills" {

@@ -8,8 +8,8 @@ the fatter the dot, the harder they were squashed.
 - **Click a row,** or press Enter, and it peels off the page and replays from above. You can pause
   it and wind it back. On a touch screen, the quote has a button for this.
 - **Sort the rows** by gap length, speed or who was shouting.
-- **Name the dawdler** who always passes “Stop!” on late. A wrong name gets a printed apology. The
-  right one gets you next year's paper, which is a new puzzle.
+- **Name the dawdler** who always passes “Stop!” on late, by their bib or the start of either name.
+  A wrong name gets a printed apology. The right one gets you next year's paper, and a new puzzle.
 
 Everybody starts with the same paper, and nothing is saved.
 
@@ -18,6 +18,19 @@ Everybody starts with the same paper, and nothing is saved.
     stet test           # runs the tests, which need Node 22.15 or later, and Chromium
 
 It's written in Stet, whose pages are experimental. It has only been tried in Chromium.
+
+## Questions for the owner
+
+- **Should an alibi give the answer away?** Every alibi is attempt 1, where only the dawdler is late,
+  and its commentary names them. So one wrong guess solves the puzzle, as a click on the top row
+  does. Replays could leave latecomers unnamed, or an alibi could be a row with several.
+- **Is a touch a hit?** The 2 m tail crumples against the rear van even when that's “Spared”. It's
+  only “Dented” once the tail is down to 90 cm. Longer gaps would let some attempts stop clear.
+- **Must every replay reach the fruit?** About one in forty upsets none, and only a carrier can upset
+  a crate, so the head can overlap one that stays up. The stall could be longer, and the head count.
+- **Is a phone's view good enough?** Its bibs are 5 pixels tall, and need a pinch or a tap on a dot.
+  Held upright, its camera follows the shout and cuts off the start of a long cry. The chart could
+  scroll sideways, and the cry could go in the commentary.
 
 ## How the dragon works
 
@@ -34,31 +47,36 @@ and sets the pace, which gives the other pictures their shapes.
 ## The rules, and how they're checked
 
 The proofs are about the numbers that the page is given. That it draws them is only tested, by
-reading its SVG back. Nothing proves that the page never panics.
+reading its SVG back. For any attempt, working out a quote, the dragon's shape, the upset crates, the
+commentary and the damage is proved never to panic. For dealing a day, laying out the chart, the
+camera and the views, that's only tested.
 
 **The dragon never comes apart.**
 
 - *Proved,* for every moment of any attempt: there are forty carriers, in order, 30 to 80 cm apart
   along the kerb, and none goes through the rear van. Once they've buckled sideways, neighbours are
   still never more than the 115 cm of cloth apart. The head and the tail are on the end carriers and
-  turn with them, and the tail is no longer than the room behind it.
+  turn with them, but never backward, and the tail is no longer than the room behind it.
 - *Only tested:* drawing the cloth, the head and the tail in those places.
 
 **It parks between the vans.**
 
 - *Proved:* the nose, 1.9 m ahead of the front carrier, ends up behind the front van. Until it's
-  within a centimetre of clearing that van, nobody in the front half is squashed.
+  within a centimetre of clearing that van, nobody in the front half is squashed. The flame ends up
+  behind it too if nobody reacts in under 55 ms, and on any day nobody does.
 - *Only tested:* that the carriers and the head swing wide enough to miss the front van, on real days
-  and on generated attempts. The flame is tested on real days alone, of generated years too.
+  and on generated attempts. So does the flame, given those 55 ms.
 
 **Dots, quotes and replays come from the same attempt.** All three are worked out from one `Attempt`.
 
 - *Proved of the replay:* it puts each carrier where the simulation has them along the kerb, to the
   centimetre. The room between two carriers shrinks by just the squash until it's down to 30 cm. The
   film starts before the shout or the crash, and ends on the row's squashes.
-- *Proved of the quotes' facts:* only the late are given excuses, and a pile-up is traced to a late
-  carrier, or the van, with everybody in between flattened. The crate that a carrier ends up in is
-  one that the replay upsets, and no crate goes over without somebody in it.
+- *Proved of the quotes' facts:* the late are given excuses, and nobody else is. Of the rest, whoever
+  walks into the van or a pile-up complains of a crash, and only those whom the band held up blame
+  it. A pile-up is traced to a late carrier, or the van, with everybody in between flattened. The
+  crate that a carrier ends up in is one that the replay upsets, and no crate goes over without
+  somebody in it.
 - *Only tested:* turning those facts into words, which for the fruit covers every quote of two years.
   So is that next year's paper has its own quotes, replays, sorting and figures.
 - *Only tested:* that pointing picks the right dot. The centre and rim of all 8,000 are tried in each
@@ -86,7 +104,8 @@ reading its SVG back. Nothing proves that the page never panics.
 - *Only tested:* that each tab has the right measure, and prints the rows in that order.
 
 The simulation is also tested against a plain model that walks the crew a millisecond at a time. The
-peel, the camera, the rolling fruit, the controls and the story's figures are only tested.
+peel, the camera, the rolling fruit, the controls, the coupon's search, the key and the story's
+figures are only tested. The camera and the key are tried in windows of many sizes.
 
 ## The code, in site/src
 

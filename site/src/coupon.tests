@@ -106,3 +106,12 @@ test "Len can be accused by the name that the quotes give him" {
   send_coupon(tab, "Len")
   expect tab.count(css(".objection")) == 0 and tab.has_text(css(".verdict"), "Len Gudgeon")
 }
+
+test "Pam's alibi is attempt 7, however the rows are sorted" {
+  tab = open_tab("/")
+  tab.click(each("As it happened", "Gap length", "Speed", "Who was shouting"))
+  send_coupon(tab, "16")
+  expect tab.has_text(css(".verdict"), "starts a streak in 29 of the 200 rows.")
+  tab.click("Watch Pam’s alibi")
+  expect tab.texts(css("dialog h2")) == ["Attempt 7"]
+}

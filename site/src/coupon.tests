@@ -1,4 +1,5 @@
 import test_tabs { BrowserTab, css, open_tab, wait }
+import ./attempt { Attempt }
 import ./day { Day }
 import ./reading { numbers_at, numbers_in, printed_rows, send_coupon }
 
@@ -114,4 +115,24 @@ test "Pam's alibi is attempt 7, however the rows are sorted" {
   expect tab.has_text(css(".verdict"), "starts a streak in 29 of the 200 rows.")
   tab.click("Watch Pam’s alibi")
   expect tab.texts(css("dialog h2")) == ["Attempt 7"]
+}
+
+// Goes by the delays, which the coupon never sees. Lateness at the very tail starts no streak.
+fn is_discreet_alibi(attempt: Attempt, bib: Bib) -> Bool {
+  attempt.delays[1..].count(delay => delay >= 900) >= 3
+    and attempt.squashes()[attempt.place_of(bib)] <= 500_000
+}
+
+test "everybody's alibi is the first attempt with three latecomers that leaves them standing" {
+  set_time_limit(120s)
+  attempts = Day(1974).attempts
+  tab = open_tab("/")
+  for bib in 1..=40 {
+    if bib == 21 { continue }
+    alibi = attempts.first_where(attempt => is_discreet_alibi(attempt, bib)) else panic("missing")
+    send_coupon(tab, "{bib}")
+    tab.click("Watch {first_name_of(bib)}’s alibi")
+    expect tab.texts(css("dialog h2")) == ["Attempt {alibi.number}"]
+    tab.press("escape")
+  }
 }

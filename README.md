@@ -90,12 +90,20 @@ camera and the views, that's only tested.
   always fat enough to print solid. Each shouter has a block, and the bibs that head it are those of
   all that shouter's attempts.
 - *Proved of the coupon's rule,* which reads the rows' squashes and bibs and is never told the answer:
-  it accepts the dawdler alone, and anybody else's alibi is an attempt in which they weren't late.
+  it accepts the dawdler alone.
 - *Checked on every call:* that the dawdler alone starts a solid stripe in all five blocks, with a
   column that isn't solid on its left. The check is proved right, and no paper is printed without
   passing it. A day that failed would be dealt again, and the page would panic after ten deals.
 - *Only tested:* that the first deal passes, as it has in every year tried, that a solid dot is drawn
   with a radius of at least 4.5, and that each line of bibs is printed over its own rows.
+
+**An alibi clears the accused, and keeps the secret.** It's the lowest-numbered attempt in which at
+least three streaks start and the accused isn't flattened, however the rows are sorted. If there's
+none, it's attempt 1.
+
+- *Proved,* for any year: anybody who's wrongly accused has an alibi, and wasn't late in it. It's the
+  first row that qualifies, or else attempt 1.
+- *Only tested:* that a row needs three streaks to qualify, and that the button plays that attempt.
 
 **Sorting loses nothing.**
 

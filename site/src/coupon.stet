@@ -2,7 +2,7 @@
 import widgets/combobox
 import ./crew { Bib, first_name_of, name_of, search }
 import ./edition
-import ./inquiry { alibis }
+import ./inquiry { alibi, streaks_of }
 import ./portrait { Portrait }
 import ./reader
 
@@ -72,15 +72,14 @@ view Entry() {
 }
 
 view Correction(bib: Bib) {
-  cleared = alibis(edition.rows, bib)
-  alibi = cleared.first() else return
-
   <h3>"Correction"</h3>
   <p class="verdict">
-    "{name_of(bib)}, now marked in red, starts a streak in {edition.rows.size - cleared.size} of the {edition.rows.size} rows. "
+    "{name_of(bib)}, now marked in red, starts a streak in {streaks_of(edition.rows, bib)} of the {edition.rows.size} rows. "
     "The Bugle apologises, and has sent round some fruit."
   </p>
-  <button on.click={reader.replay(alibi - 1)}>"Watch {first_name_of(bib)}’s alibi"</button>
+  <button on.click={reader.replay(alibi(edition.rows, bib))}>
+    "Watch {first_name_of(bib)}’s alibi"
+  </button>
   if reader.order != :shouter { <p><em>"A source suggests asking who was shouting."</em></p> }
 }
 

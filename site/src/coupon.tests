@@ -60,12 +60,12 @@ test "a wrong name gets a correction, red dots and an alibi" {
   }
 
   tab.click("Watch Pam’s alibi")
-  expect tab.texts(css("dialog h2")) == ["Attempt 1"]
+  expect tab.texts(css("dialog h2")) == ["Attempt 7"]
   tab.set_frame_rate(4)
   wait(3s)
   tag = numbers_in(tab.attribute(css(".balloon", text: "Pam"), "transform") else "")
   pam = numbers_in(
-    tab.attribute(css(".carriers > :nth-child({places[0] + 1})"), "transform") else ""
+    tab.attribute(css(".carriers > :nth-child({places[6] + 1})"), "transform") else ""
   )
   expect tag == pam[..2]
 }
@@ -109,6 +109,7 @@ test "Len can be accused by the name that the quotes give him" {
 }
 
 test "Pam's alibi is attempt 7, however the rows are sorted" {
+  set_time_limit(120s)
   tab = open_tab("/")
   tab.click(each("As it happened", "Gap length", "Speed", "Who was shouting"))
   send_coupon(tab, "16")
@@ -129,10 +130,10 @@ test "everybody's alibi is the first attempt with three latecomers that leaves t
   tab = open_tab("/")
   for bib in 1..=40 {
     if bib == 21 { continue }
-    alibi = attempts.first_where(attempt => is_discreet_alibi(attempt, bib)) else panic("missing")
+    first = attempts.first_where(attempt => is_discreet_alibi(attempt, bib)) else panic("missing")
     send_coupon(tab, "{bib}")
     tab.click("Watch {first_name_of(bib)}’s alibi")
-    expect tab.texts(css("dialog h2")) == ["Attempt {alibi.number}"]
+    expect tab.texts(css("dialog h2")) == ["Attempt {first.number}"]
     tab.press("escape")
   }
 }

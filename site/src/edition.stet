@@ -1,7 +1,7 @@
 // The day that the paper is reporting, and how its inquiry stands.
 import ./crew { Bib }
 import ./day { Day }
-import ./inquiry { alibis, row_of }
+import ./inquiry { row_of, streaks_of }
 
 // The year seeds the day, so everybody who opens the page has the same puzzle.
 pub var year = 1974
@@ -13,7 +13,7 @@ pub live rows = @attempts.map(row_of)
 pub var accused = List<Bib>()
 
 // The verdict goes by the chart alone.
-pub live exposed: Bib? = @accused.first_where(bib => alibis(@rows, bib).is_empty())
+pub live exposed: Bib? = @accused.first_where(bib => streaks_of(@rows, bib) == @rows.size)
 
 pub fn accuse(bib: Bib) {
   @accused.retain(other => other != bib)

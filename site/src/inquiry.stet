@@ -24,13 +24,33 @@ pub fn Row.points_at(self, bib: Bib) -> Bool {
   false
 }
 
-// The numbers of the rows in which this carrier starts no streak.
-pub fn alibis(rows: [Row], bib: Bib) -> List<Int> {
-  claim result.is_empty() == every row in rows { row.points_at(bib) }
-  claim rows.size - result.size == rows.count(row => row.points_at(bib))
-  claim if rows.size > 0 and not rows[0].points_at(bib) { result.first() == rows[0].number }
+// In how many rows this carrier starts a streak.
+pub fn streaks_of(rows: [Row], bib: Bib) -> Int {
+  claim (result == rows.size) == every row in rows { row.points_at(bib) }
 
-  rows.filter(row => not row.points_at(bib)).map(row => row.number)
+  rows.count(row => row.points_at(bib))
+}
+
+fn Row.streak_count(self) -> Int {
+  List.filled_by(crew_size, place => place).count(place => @starts_streak(place))
+}
+
+// With three streaks to choose from, a row doesn't give the dawdler away.
+fn Row.is_alibi_for(self, bib: Bib) -> Bool {
+  @streak_count() >= 3 and @bibs.find(bib) is some(place) and not is_flattened(@dots[place])
+}
+
+// The index of the attempt that's shown to clear this carrier. Failing a better one, it's the
+// first, in which only the dawdler is late.
+pub fn alibi(rows: [Row], bib: Bib) -> Int {
+  claim never panics
+  claim if any row in rows { row.is_alibi_for(bib) } {
+    rows[result].is_alibi_for(bib) and every row in rows[..result] { not row.is_alibi_for(bib) }
+  } else {
+    result == 0
+  }
+
+  rows.find_where(row => row.is_alibi_for(bib)) else 0
 }
 
 // Away from the very tail, a streak starts at every late carrier and nowhere else.
@@ -41,11 +61,11 @@ pub proof fn streaks_show_lateness(attempt: Attempt, place: Place) {
   squash_carries_over(attempt, place)
 }
 
-// On any day, the dawdler is the one carrier whom the chart gives no alibi.
+// On any day, the dawdler is the one carrier who starts a streak in every row.
 pub proof fn chart_exposes_dawdler(day: Day, rows: [Row], bib: Bib) {
   require rows.size == day.attempts.size
   require every i in 0..rows.size { rows[i] == row_of(day.attempts[i]) }
-  claim alibis(rows, bib).is_empty() == day.is_dawdler(bib)
+  claim (streaks_of(rows, bib) == rows.size) == day.is_dawdler(bib)
 
   prove every attempt in day.attempts {
     every place in 1..crew_size {
@@ -57,20 +77,23 @@ pub proof fn chart_exposes_dawdler(day: Day, rows: [Row], bib: Bib) {
 }
 
 // Anybody who's wrongly accused has an alibi to watch, and really is prompt in that attempt.
-pub proof fn first_alibi_clears(day: Day, bib: Bib) {
+pub proof fn alibi_clears(day: Day, bib: Bib) {
   require not day.is_dawdler(bib)
 
-  spec numbers = alibis(day.attempts.map(row_of), bib)
-  claim numbers.size > 0 and 1 <= numbers[0] <= day.attempts.size
-  claim every place, wearer in day.attempts[numbers[0] - 1].line_up {
-    if wearer == bib { not day.attempts[numbers[0] - 1].is_late(place) }
+  spec index = alibi(day.attempts.map(row_of), bib)
+  claim 0 <= index < day.attempts.size
+  claim every place, wearer in day.attempts[index].line_up {
+    if wearer == bib { not day.attempts[index].is_late(place) }
   }
 
-  // The first attempt clears them.
-  first = day.attempts[0]
-  prove every place in 1..crew_size {
-    row_of(first).starts_streak(place) == first.is_late(place)
-  } by {
-    streaks_show_lateness(first, place)
-  }
+  latecomers_are_flattened(day.attempts[index], day.attempts[index].place_of(bib))
+}
+
+proof fn latecomers_are_flattened(attempt: Attempt, place: Place) {
+  claim if attempt.is_late(place) { is_flattened(attempt.squashes()[place]) }
+
+  prove attempt.heard_at(place + 1) == attempt.heard_at(place) + attempt.delays[place]
+  prove attempt.heard_at(place + 1) <= attempt.duration()
+
+  if place > 0 { squash_carries_over(attempt, place) }
 }

@@ -19,8 +19,26 @@ test "a late carrier shows even inside the van's pile-up" {
   expect streak_starts(Attempt { ..late_at(2), gap: cramped().gap }) == [2]
 }
 
-test "an alibi is a row in which the carrier starts no streak" {
-  rows = [late_at(10), Attempt { ..late_at(20), number: 2 }].map(row_of)
-  expect alibis(rows, 11) == [2] and alibis(rows, 21) == [1] and alibis(rows, 12) == [1, 2]
-  expect alibis(rows[..1], 11).is_empty()
+test "a carrier is only counted in the rows where they start a streak" {
+  rows = [late_at(10), late_at(20), late_at(10)].map(row_of)
+  expect streaks_of(rows, 11) == 2 and streaks_of(rows, 21) == 1 and streaks_of(rows, 12) == 0
+}
+
+// In attempt 7 Len is late and Gita is flattened. Cyril is flattened in 7, 8 and 18.
+test "an alibi passes over the rows in which the accused is late or flattened" {
+  rows = Day(1974).attempts.map(row_of)
+  (bib, number) = each((16, 7), (38, 8), (7, 8), (3, 23))
+  expect rows[alibi(rows, bib)].number == number
+}
+
+fn row_with_latecomers(places: [Int]) -> Row {
+  var attempt = tidy()
+  for place in places { attempt.delays[place] = 1500 }
+  row_of(attempt)
+}
+
+// The tail starts no streak, so only the last row has three. Bib 12 is piled on in it.
+test "with no row of three streaks that leaves them standing, the alibi is the first" {
+  rows = [row_of(late_at(10)), row_with_latecomers([0, 10, 20]), row_with_latecomers([10, 20, 30])]
+  expect alibi(rows, 8) == 2 and alibi(rows[..2], 8) == 0 and alibi(rows, 12) == 0
 }

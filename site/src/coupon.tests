@@ -1,7 +1,7 @@
 import test_tabs { BrowserTab, css, open_tab, wait }
 import ./attempt { Attempt }
 import ./day { Day }
-import ./reading { numbers_at, numbers_in, printed_rows, send_coupon }
+import ./reading { numbers_at, numbers_in, printed_rows, remarks_on_latecomers, send_coupon }
 
 with test_tabs
 
@@ -136,4 +136,12 @@ test "everybody's alibi is the first attempt with three latecomers that leaves t
     expect tab.texts(css("dialog h2")) == ["Attempt {first.number}"]
     tab.press("escape")
   }
+}
+
+test "the commentary on Pam's alibi names none of its three latecomers" {
+  tab = open_tab("/")
+  send_coupon(tab, "16")
+  tab.click("Watch Pam’s alibi")
+  expect remarks_on_latecomers(tab, Day(1974).attempts[6])
+    == List.filled(3, "Somebody has stopped, and is keeping it quiet.")
 }

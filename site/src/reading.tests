@@ -1,5 +1,6 @@
 // Reads the chart back from the page, with no help from the code that laid it out.
 import test_tabs { BrowserTab, css }
+import ./attempt { Attempt }
 
 pub data PrintedRow { index: Int, x: F64, y: F64, radii: List<F64> }
 
@@ -45,4 +46,16 @@ pub fn click_row(tab: BrowserTab, index: Int) {
 pub fn send_coupon(tab: BrowserTab, who: Str) {
   tab.type("Bib number or name", who)
   tab.click("Accuse")
+}
+
+// Winds the open replay to each of its latecomers in turn, and reads the commentary.
+pub fn remarks_on_latecomers(tab: BrowserTab, attempt: Attempt) -> List<Text> {
+  var remarks = List<Text>()
+  for place, delay in attempt.delays {
+    if delay < 900 { continue }
+    tab.type("Moment", "{attempt.heard_at(place).round_up(50)}")
+    remarks.append(tab.texts(css(".controls p")))
+  }
+
+  remarks
 }

@@ -4,7 +4,10 @@ import ./crew { name_of }
 import ./film { damage_report, first_frame, last_frame }
 import ./orders { particulars }
 import ./quotes { quote }
-import ./reading { click_row, numbers_at, point_at_dot, printed_row, printed_rows, send_coupon }
+import ./reading {
+  click_row, numbers_at, point_at_dot, printed_row, printed_rows, remarks_on_latecomers,
+  send_coupon,
+}
 import ./stall { Fruit, knocks }
 
 with test_tabs
@@ -57,6 +60,50 @@ test "next year's paper has its own replays" {
     wait(1s)
     tab.click("Stick it back")
   })
+}
+
+const discreet_remarks = [
+  "All is going well.",
+  "That was the van. Nobody has said stop.",
+  "The word goes down the dragon.",
+  "Somebody has stopped, and is keeping it quiet.",
+  "The dragon has stopped.",
+]
+
+test "each year's commentary names nobody at any moment, even after a wrong guess" {
+  set_time_limit(120s)
+  this_year_and_next((tab, day) => {
+    for index in 0..200 by 67 {
+      attempt = day.attempts[index]
+      click_row(tab, index)
+
+      // A latecomer holds the message for at least 900 ms, so none is missed.
+      for time in first_frame(attempt)..=last_frame(attempt) by 900 {
+        tab.type("Moment", "{time}")
+        expect discreet_remarks.has(tab.texts(css(".controls p"))[0])
+      }
+
+      tab.press("escape")
+      send_coupon(tab, "16")
+    }
+  })
+}
+
+test "the commentary names latecomers once the dawdler is named, but only that year" {
+  set_time_limit(120s)
+  tab = open_tab("/")
+  send_coupon(tab, "21")
+  click_row(tab, 6)
+  expect remarks_on_latecomers(tab, Day(1974).attempts[6])
+    == ["Cyril Thrupp", "Una Doyle", "Len Gudgeon"].map(
+      name => "{name} has stopped, and is keeping it quiet."
+    )
+
+  tab.press("escape")
+  tab.click("Read next year’s paper")
+  click_row(tab, 0)
+  expect remarks_on_latecomers(tab, Day(1975).attempts[0])
+    == ["Somebody has stopped, and is keeping it quiet."]
 }
 
 test "next year's story has its own figures" {

@@ -21,9 +21,6 @@ It's written in Stet, whose pages are experimental. It has only been tried in Ch
 
 ## Questions for the owner
 
-- **Should an alibi give the answer away?** Every alibi is attempt 1, where only the dawdler is late,
-  and its commentary names them. So one wrong guess solves the puzzle, as a click on the top row
-  does. Replays could leave latecomers unnamed, or an alibi could be a row with several.
 - **Is a touch a hit?** The 2 m tail crumples against the rear van even when that's “Spared”. It's
   only “Dented” once the tail is down to 90 cm. Longer gaps would let some attempts stop clear.
 - **Must every replay reach the fruit?** About one in forty upsets none, and only a carrier can upset
@@ -97,13 +94,18 @@ camera and the views, that's only tested.
 - *Only tested:* that the first deal passes, as it has in every year tried, that a solid dot is drawn
   with a radius of at least 4.5, and that each line of bibs is printed over its own rows.
 
-**An alibi clears the accused, and keeps the secret.** It's the lowest-numbered attempt in which at
-least three streaks start and the accused isn't flattened, however the rows are sorted. If there's
-none, it's attempt 1.
+**An alibi clears the accused.** It's the lowest-numbered attempt in which at least three streaks
+start and the accused isn't flattened, however the rows are sorted. If there's none, it's attempt 1.
 
 - *Proved,* for any year: anybody who's wrongly accused has an alibi, and wasn't late in it. It's the
   first row that qualifies, or else attempt 1.
 - *Only tested:* that a row needs three streaks to qualify, and that the button plays that attempt.
+
+**The commentary keeps the secret.** It calls every latecomer “Somebody” until that year's dawdler
+has been named. Quotes, “Worst off” and the label on the accused always give names.
+
+- *Proved:* while it's keeping the secret, it says the same whoever stands where.
+- *Only tested:* its words, and that it starts naming names just when the dawdler has been named.
 
 **Sorting loses nothing.**
 

@@ -1,6 +1,6 @@
 // The replay's timing and commentary.
 import ./attempt { Attempt, Time, centimetre, is_flattened, metre }
-import ./crew { Place, crew_size, name_of }
+import ./crew { Bib, Place, crew_size, name_of }
 import ./stall { knocks }
 
 // The slider moves by this many milliseconds, so the film begins and ends on a multiple of it.
@@ -35,7 +35,7 @@ pub fn band_position(attempt: Attempt) -> Int? {
   attempt.at(attempt.duration())[try deafened.get(deafened.size / 2)].position
 }
 
-pub fn commentary(attempt: Attempt, time: Time) -> Text {
+pub fn commentary(attempt: Attempt, time: Time, is_secret: Bool) -> Text {
   claim never panics
 
   if time >= attempt.duration() { return "The dragon has stopped." }
@@ -48,10 +48,17 @@ pub fn commentary(attempt: Attempt, time: Time) -> Text {
   }
 
   if attempt.is_late(place) {
-    "{name_of(attempt.line_up[place])} has stopped, and is keeping it quiet."
+    who = if is_secret { "Somebody" } else { name_of(attempt.line_up[place]) }
+    "{who} has stopped, and is keeping it quiet."
   } else {
     "The word goes down the dragon."
   }
+}
+
+// While there's a secret to keep, the commentary is the same whoever stands where.
+pub proof fn commentary_keeps_the_secret(attempt: Attempt, line_up: [Bib; crew_size], time: Time) {
+  claim commentary(Attempt { ..attempt, line_up }, time, is_secret: true)
+    == commentary(attempt, time, is_secret: true)
 }
 
 // The figures under the replay, each with its label.

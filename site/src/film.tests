@@ -1,7 +1,8 @@
 import ./samples { cramped, late_at }
 
 test "the commentary follows the shout" {
-  expect [3999, 4000, 5000, 6499, 6500, 9400].map(time => commentary(late_at(10), time)) == [
+  times = [3999, 4000, 5000, 6499, 6500, 9400]
+  expect times.map(time => commentary(late_at(10), time, is_secret: false)) == [
     "All is going well.",
     "The word goes down the dragon.",
     "Keith Dimmock has stopped, and is keeping it quiet.",
@@ -9,7 +10,7 @@ test "the commentary follows the shout" {
     "The word goes down the dragon.",
     "The dragon has stopped.",
   ]
-  expect commentary(cramped(), 5000) == "That was the van. Nobody has said stop."
+  expect commentary(cramped(), 5000, is_secret: false) == "That was the van. Nobody has said stop."
 }
 
 test "the report adds up the damage" {

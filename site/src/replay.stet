@@ -121,7 +121,7 @@ view Controls(attempt: Attempt, edit time: Time, is_ready: Bool) {
       value={edit @time}
       on.input={@is_playing = false}
     />
-    <p role="status">{commentary(attempt, @time)}</p>
+    <p role="status">{commentary(attempt, @time, is_secret: edition.exposed is none)}</p>
   </div>
 }
 

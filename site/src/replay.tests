@@ -219,7 +219,7 @@ test "the balloons show the shout setting off, and sticking at the late carrier"
   expect tab.texts(css(".balloon")) == [attempt.shouter.cry, "Stop!"]
   tab.type("Moment", "{attempt.heard_at(late).round_up(50)}")
   expect tab.texts(css(".balloon")).last() == "Um…"
-  expect tab.is_visible("Una Doyle has stopped, and is keeping it quiet.")
+  expect tab.is_visible("Somebody has stopped, and is keeping it quiet.")
 }
 
 test "a replay that's paused and closed leaves nothing behind for the next" {

@@ -25,9 +25,8 @@ It's written in Stet, whose pages are experimental. It has only been tried in Ch
   only “Dented” once the tail is down to 90 cm. Longer gaps would let some attempts stop clear.
 - **Must every replay reach the fruit?** About one in forty upsets none, and only a carrier can upset
   a crate, so the head can overlap one that stays up. The stall could be longer, and the head count.
-- **Is a phone's view good enough?** Its bibs are 5 pixels tall, and need a pinch or a tap on a dot.
-  Held upright, its camera follows the shout and cuts off the start of a long cry. The chart could
-  scroll sideways, and the cry could go in the commentary.
+- **Is a phone's view good enough?** Held upright, its camera follows the shout and cuts off the
+  start of a long cry. The cry could go in the commentary.
 
 ## How the dragon works
 
@@ -94,6 +93,13 @@ camera and the views, that's only tested.
 - *Only tested:* that the first deal passes, as it has in every year tried, that a solid dot is drawn
   with a radius of at least 4.5, and that each line of bibs is printed over its own rows.
 
+**The bibs can be read** in any window from 360 pixels wide, with all forty columns in view. Their
+type is at least 10 pixels, and none overlaps a bib or a dot. On a narrow chart they take turns
+between two lines, each with a leader down to its column, and the chart grows taller.
+
+- *Proved:* the size that's chosen comes to 10 pixels or more, on any chart from 312 pixels wide.
+- *Only tested,* at 32 widths: that they're drawn at that size, over their columns, with no overlaps.
+
 **An alibi clears the accused.** It's the lowest-numbered attempt in which at least three streaks
 start and the accused isn't flattened, however the rows are sorted. If there's none, it's attempt 1.
 
@@ -122,7 +128,7 @@ figures are only tested. The camera and the key are tried in windows of many siz
 | | |
 |-|-|
 | The rules, with no vars or views | `attempt`, `day`, `conditions`, `crew`, `inquiry`, `stripes`, `buckle`, `skeleton`, `stall`, `quotes`, `orders` |
-| Layout and timing, likewise | `halftone`, `film`, `camera`, `peel`, `geometry` |
+| Layout and timing, likewise | `halftone`, `lettering`, `film`, `camera`, `peel`, `geometry` |
 | The state | `edition`, `reader` |
 | The front page | `app`, `columns`, `picture`, `chart`, `axes`, `interview`, `portrait`, `coupon` |
 | The replay | `replay`, `strip`, `street`, `dragon`, `scenery`, `greengrocer` |

@@ -32,16 +32,20 @@ view Scale() {
 
 // All of a shouter's attempts have the same line-up, so any one of them can label the block.
 view LineUp(block: Block, attempt: Attempt) {
+  lettering = reader.lettering
+  (top, bottom) = (lettering.top(), block.bottom - block.top)
+
   <g class="line-up" transform="translate({margin} {block.top})">
-    <rect x="-34" y="-16" width="24" height={block.bottom - block.top + 16.0}/>
-    <text
-      class="shouter"
-      transform="translate(-22 {(block.bottom - block.top) / 2.0 - 8.0}) rotate(-90)"
-    >
+    <rect x="-34" y={top} width="24" height={bottom - top}/>
+    <text class="shouter" transform="translate(-22 {(top + bottom) / 2.0}) rotate(-90)">
       {reader.order.reading(attempt)}
     </text>
     for place, bib in attempt.line_up key place {
-      <text class="bib" x={column_x(place)} y="-10">"{bib}"</text>
+      (x, y) = (column_x(place), lettering.bib_y(place))
+      if lettering.is_staggered {
+        <path class="leader" d="M {x} {y + lettering.size / 2.0} V 0"/>
+      }
+      <text class="bib" x={x} y={y} font-size={lettering.size}>"{bib}"</text>
     }
   </g>
 }

@@ -1,4 +1,5 @@
 import test_tabs { BrowserTab, css, open_blank_tab, wait }
+import ./reading { dot_position, numbers_at, printed_rows }
 
 with test_tabs
 
@@ -26,12 +27,23 @@ fn check_bibs(tab: BrowserTab) {
   scale = chart.width / 780.0
   (bibs, rows) = (tab.bounding_boxes(css(".bib")), tab.bounding_boxes(css(".dots path")))
   expect bibs.size == 200 and not tab.overflows_horizontally(css("html"))
+  expect numbers_at(tab, ".line-up:first-child .bib:last-child", "font-size")[0] * scale >= 10.0
   for i, bib in bibs {
     expect bib.height.round() >= 11.0
     expect (bib.x + bib.width / 2.0).is_near(chart.x + F64(63 + i % 40 * 18) * scale, 0.5)
     expect not bibs[..i].any(other => other.overlaps(bib))
     expect not rows.any(row => row.overlaps(bib))
     expect chart.y <= bib.y and rows.count(row => row.y < bib.y) == i / 40 * 40
+  }
+
+  // Bibs on two lines each have a leader, which runs down to their column and crosses no other.
+  if bibs[0].y == bibs[1].y { return }
+  leaders = tab.bounding_boxes(css(".leader"))
+  for i, bib in bibs {
+    expect leaders[i].x.is_near(bib.x + bib.width / 2.0, 1.0)
+    expect leaders[i].y.is_near(bib.y + bib.height, 2.0)
+    expect rows.any(row => row.y < leaders[i].y + leaders[i].height < row.y + row.height)
+    expect bibs.all(other => other == bib or not other.overlaps(leaders[i]))
   }
 }
 
@@ -43,5 +55,24 @@ test "at any width, each bib is legible, over its own column and clear of all ot
     tab.resize(window_width, 740)
     wait(100ms)
     check_bibs(tab)
+  }
+}
+
+test "on a phone, 21 heads each block's solid stripe, and a tap there finds Una Doyle" {
+  set_time_limit(120s)
+  tab = open_by_shouter(each(360, 390, 600))
+  bibs = tab.texts(css(".bib"))
+  for block, rows in printed_rows(tab).chunks(40) {
+    place = bibs[block * 40..].find("21") else panic("every bib is printed")
+    expect rows.all(row => row.radii[place] >= 4.5) and rows.any(row => row.radii[place - 1] < 4.5)
+
+    index = rows[block * 39 / 4].index
+    (x, y) = dot_position(tab, index, place)
+    tab.finger_down(css("#chart"), x, y)
+    tab.finger_up()
+    expect tab.texts(css("#interview h3")) == ["Una Doyle, bib 21"]
+    tab.tap("Replay this row")
+    expect tab.texts(css("dialog h2")) == ["Attempt {index + 1}"]
+    tab.press("escape")
   }
 }

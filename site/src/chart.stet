@@ -3,7 +3,7 @@ import ./axes { Axes }
 import ./crew { Bib }
 import ./edition
 import ./geometry { Point }
-import ./halftone { Dot, column_x, dot_radius, dots_path, height, margin, width }
+import ./halftone { Dot, column_x, dot_radius, dots_path, margin, width }
 import ./interview { Interview }
 import ./reader
 
@@ -80,7 +80,7 @@ pub view Chart() {
     on.keydown={press_key(event)}
   >
     <svg
-      viewBox="0 0 {width} {height}"
+      viewBox="0 0 {width} {reader.layout.height()}"
       role="presentation"
       on.pointerdown={@tool = tool_of(event)}
       on.pointermove={hover(event)}
@@ -96,7 +96,7 @@ pub view Chart() {
       </g>
     </svg>
     // The red ink has a plate of its own, so that moving the pointer doesn't repaint 8,000 dots.
-    <svg class="red-plate" viewBox="0 0 {width} {height}" aria-hidden="true">
+    <svg class="red-plate" viewBox="0 0 {width} {reader.layout.height()}" aria-hidden="true">
       if edition.accused.last() is some(bib) { <Accused bib={bib}/> }
       if reader.pointed is some(dot) { <Highlight dot={dot}/> }
     </svg>

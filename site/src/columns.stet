@@ -1,8 +1,8 @@
 // The rest of the front page: the story, the key to the picture and the small ads.
-import page
 import ./attempt { centimetre, is_flattened }
 import ./edition
 import ./halftone { dot_radius }
+import ./reader
 
 pub view Story() {
   live flattenings = edition.rows.sum(row => row.dots.count(is_flattened))
@@ -34,17 +34,6 @@ pub view Story() {
 }
 
 pub view Key() {
-  // How many pixels one of the chart's units takes, so that the key's dots can be held against it.
-  var scale = 1.0
-
-  task follow_chart {
-    await next_draw()
-    loop {
-      if page.rect("#chart") is some(chart) { @scale = chart.width / halftone.width }
-      await Window.wait_for(["resize"])
-    }
-  }
-
   <section class="key">
     <h2>"That smudge is a chart"</h2>
     <p>
@@ -52,7 +41,11 @@ pub view Key() {
     </p>
     <svg height="38" role="img" aria-label="Dots grow from a squash of 5 cm to one of 300 cm">
       for i, centimetres in [5, 25, 75, 300] key i {
-        <circle cx="{i * 25 + 11}%" cy="10" r={dot_radius(centimetres * centimetre) * @scale}/>
+        <circle
+          cx="{i * 25 + 11}%"
+          cy="10"
+          r={dot_radius(centimetres * centimetre) * reader.scale}
+        />
         <text x="{i * 25 + 11}%" y="34">"{centimetres} cm"</text>
       }
     </svg>

@@ -4,12 +4,12 @@ import ./crew { Place, Shouter, crew_size }
 import ./day { Day }
 import ./geometry { Point }
 import ./inquiry { Row, row_of }
+import ./lettering { Lettering }
 import ./orders { Order, turns_of }
 
 pub const width = 780.0
-pub const height = 820.0
 pub const margin = 54.0
-pub const heading_height = 22.0
+const axis_height = 22.0
 pub const column_width = 18.0
 
 // The middle of a column, measured from the row's start.
@@ -41,7 +41,7 @@ pub data Layout {
   blocks: List<Block>,
 }
 
-pub fn Layout.new(attempts: [Attempt], order: Order) -> Layout {
+pub fn Layout.new(attempts: [Attempt], order: Order, lettering: Lettering) -> Layout {
   claim result.ranking == order.ranking(attempts)
 
   // Each shouter has a block, which is headed by one of their own attempts.
@@ -58,7 +58,12 @@ pub fn Layout.new(attempts: [Attempt], order: Order) -> Layout {
     [ranking]
   }
 
-  pitch = (height - F64(runs.size) * heading_height) / F64(attempts.size)
+  // A shouter's rows are packed a little closer, which makes some of the room for their bibs.
+  (heading_height, pitch) = if order == :shouter {
+    (lettering.height(), 3.55)
+  } else {
+    (axis_height, 3.99)
+  }
 
   var starts = List.filled(attempts.size, Point {}), blocks = List<Block>()
   for run in runs {
@@ -72,10 +77,12 @@ pub fn Layout.new(attempts: [Attempt], order: Order) -> Layout {
   Layout { ranking, starts, blocks }
 }
 
+pub fn Layout.height(self) -> F64 { @blocks[@blocks.size - 1].bottom }
+
 // The inquiry reads each row's own bibs. Those aren't printed, but they're the same as the ones
 // that head its shouter's block.
-pub proof fn headings_fit_their_rows(day: Day) {
-  claim if Layout.new(day.attempts, :shouter) returns layout {
+pub proof fn headings_fit_their_rows(day: Day, lettering: Lettering) {
+  claim if Layout.new(day.attempts, :shouter, lettering) returns layout {
     every attempt in day.attempts {
       row_of(attempt).bibs == day.attempts[layout.blocks[Int(attempt.shouter)].first].line_up
     }

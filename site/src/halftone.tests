@@ -44,18 +44,22 @@ test "in any other year too, only the dawdler starts a solid stripe for every sh
 test "the rows are laid out from top to bottom in the order that they're ranked" (
   year: Int,
   order: Order,
+  lettering: Lettering,
 ) {
-  layout = Layout(Day(year).attempts, order)
+  layout = Layout(Day(year).attempts, order, lettering)
   heights = layout.ranking.map(index => layout.starts[index].y)
   for rank in 1..200 { expect heights[rank] - heights[rank - 1] > 3.5 }
-  expect 0.0 < heights[0] and heights[199] < 820.0
+  expect 0.0 < heights[0] and heights[199] < layout.height()
+  if order != :shouter { expect layout.height() == 820.0 }
 }
 
 test "pointing at any of the 8,000 dots picks it, unless a neighbour's ink is there too" {
   set_time_limit(120s)
   attempts = Day(1974).attempts
   rows = attempts.map(row_of)
-  layout = Layout(attempts, each(:time, :gap, :speed, :shouter))
+  order: Order = each(:time, :gap, :speed, :shouter)
+  layout =
+    Layout(attempts, order, if order == :shouter { each(:small, :medium, :large) } else { :small })
   for index, row in rows {
     for place, squash in row.dots {
       dot = Dot { index, place }
@@ -75,7 +79,7 @@ test "pointing at any of the 8,000 dots picks it, unless a neighbour's ink is th
 
 test "bare paper picks the nearest dot, but a margin or a heading picks none" {
   attempts = List.filled(200, tidy())
-  (layout, rows) = (Layout(attempts, :time), attempts.map(row_of))
+  (layout, rows) = (Layout(attempts, :time, :small), attempts.map(row_of))
   dot = Dot { index: 50, place: 7 }
   expect layout.dot_at(layout.centre(dot) + Point { x: each(-3.0, 3.0), y: each(-3.0, 3.0) }, rows)
     == dot
@@ -85,12 +89,13 @@ test "bare paper picks the nearest dot, but a margin or a heading picks none" {
 
 test "on the chart or off it, a point only picks a dot that's beside it" (
   order: Order,
+  lettering: Lettering,
   x: i16,
   y: i16,
 ) {
   attempts = List.filled_by(200, index => Attempt { ..tidy(), shouter: Shouter.all[index % 5] })
-  layout = Layout(attempts, order)
-  point = Point { x: width / 2.0 + F64(x % 600), y: height / 2.0 + F64(y % 600) }
+  layout = Layout(attempts, order, lettering)
+  point = Point { x: width / 2.0 + F64(x % 600), y: layout.height() / 2.0 + F64(y % 750) }
   if layout.dot_at(point, attempts.map(row_of)) is some(dot) {
     expect (layout.centre(dot) - point).length() <= 19.0
   }

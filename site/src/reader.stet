@@ -1,10 +1,22 @@
 // How the reader is looking at the chart.
+import page
 import ./edition
 import ./halftone { Dot, Layout }
+import ./lettering { lettering_for }
 import ./orders { Order }
 
+// How many pixels one of the chart's units takes.
+pub var scale = 1.0
+
+task measure_chart {
+  await page.watch_rect("#chart", found => {
+    if found is some(chart) { @scale = chart.width / halftone.width }
+  })
+}
+
 pub var order = Order.time
-pub live layout = Layout(edition.attempts, @order)
+pub live lettering = lettering_for(@scale)
+pub live layout = Layout(edition.attempts, @order, @lettering)
 
 pub var pointed: Dot? = none
 

@@ -1,0 +1,42 @@
+import test_tabs { BoundingBox, BrowserTab, css, open_tab, wait }
+import ./day { Day }
+import ./reading { click_row }
+
+with test_tabs
+
+fn is_inside(inner: BoundingBox, outer: BoundingBox) -> Bool {
+  outer.x <= inner.x
+    and inner.x + inner.width <= outer.x + outer.width
+    and outer.y <= inner.y
+    and inner.y + inner.height <= outer.y + outer.height
+}
+
+// The street crops the words, and so does the dialog if it scrolls. 10-pixel type is 11 pixels
+// tall.
+fn check_readable(tab: BrowserTab, words: Str) {
+  printed = tab.bounding_box(css(".balloon text", text: words))
+  for frame in tab.bounding_boxes(css("dialog, #street")) { expect is_inside(printed, frame) }
+  expect printed.height.round() >= 11.0
+}
+
+test "as the film plays, the cry is whole for a second and a half, and never shown in part" {
+  set_time_limit(120s)
+  (index, window_width, window_height, is_calm) =
+    each((26, 1280, 900, false), (1, 360, 740, false), (1, 360, 740, true), (1, 640, 280, false))
+  attempt = Day(1974).attempts[index]
+  tab = open_tab("/")
+  tab.resize(window_width, window_height)
+  tab.set_reduced_motion(is_calm)
+  tab.set_frame_rate(4)
+  click_row(tab, index)
+
+  var sightings = 0
+  for _ in 0..48 {
+    wait(250ms)
+    if not tab.texts(css(".balloon")).has(attempt.shouter.cry) { continue }
+    check_readable(tab, attempt.shouter.cry)
+    sightings += 1
+  }
+
+  expect sightings >= 7 and not tab.texts(css(".balloon")).has(attempt.shouter.cry)
+}

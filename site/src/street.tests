@@ -1,5 +1,8 @@
+import random
 import test_tabs { BoundingBox, BrowserTab, css, open_tab, wait }
+import ./crew { Shouter }
 import ./day { Day }
+import ./film { first_frame }
 import ./reading { click_row }
 
 with test_tabs
@@ -39,4 +42,33 @@ test "as the film plays, the cry is whole for a second and a half, and never sho
   }
 
   expect sightings >= 7 and not tab.texts(css(".balloon")).has(attempt.shouter.cry)
+}
+
+test "every shouter's words can be read in any window, with or without motion" {
+  set_time_limit(120s)
+  shouter = Shouter.all[each(0..5)]
+  attempts = Day(1974).attempts.filter(attempt => attempt.shouter == shouter)
+  tab = open_tab("/")
+  tab.set_frame_rate(4)
+
+  var rng = random.new(Int(shouter))
+  for (widest, tallest) in [(420, 900), (900, 320), (2000, 1100)] {
+    attempt = attempts[rng.below(40)]
+    window_width = rng.between(360, widest)
+    tab.resize(window_width, rng.between(260, tallest))
+    tab.set_reduced_motion(rng.chance(0.3))
+    click_row(tab, attempt.number - 1)
+    wait(3s)
+    check_readable(tab, tab.texts(css(".balloon"))[0])
+
+    shout = attempt.shouted_at().round_up(50)
+    for time in [first_frame(attempt), shout - 50, shout, shout + 750, shout + 1500, shout + 2400] {
+      // In a short window, the slider has to be scrolled to.
+      tab.type("Moment", "{time}")
+      tab.scroll_by(css("dialog"), 0.0, -1000.0)
+      check_readable(tab, if time < shout { "Back a bit…" } else { shouter.cry })
+    }
+
+    tab.press("escape")
+  }
 }

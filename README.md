@@ -25,8 +25,6 @@ It's written in Stet, whose pages are experimental. It has only been tried in Ch
   only “Dented” once the tail is down to 90 cm. Longer gaps would let some attempts stop clear.
 - **Must every replay reach the fruit?** About one in forty upsets none, and only a carrier can upset
   a crate, so the head can overlap one that stays up. The stall could be longer, and the head count.
-- **Is a phone's view good enough?** Held upright, its camera follows the shout and cuts off the
-  start of a long cry. The cry could go in the commentary.
 
 ## How the dragon works
 
@@ -113,6 +111,14 @@ has been named. Quotes, “Worst off” and the label on the accused always give
 - *Proved:* while it's keeping the secret, it says the same whoever stands where.
 - *Only tested:* its words, and that it starts naming names just when the dawdler has been named.
 
+**The shouter's words are never cut off,** in any window from 360 pixels wide. When the camera leaves
+the shouter behind, their balloon stays at the frame's edge, and in a wide shot it grows to keep its
+type at 12 pixels. The cry stays for two and a half seconds. A replay that's too tall for the window
+opens at its top.
+
+- *Proved:* the film runs for at least a second and a half after the shout.
+- *Only tested:* that the words are whole and legible, on generated attempts and in random windows.
+
 **Sorting loses nothing.**
 
 - *Proved:* each order ranks every attempt once, in rising order of its measure, and ties stay as
@@ -128,7 +134,7 @@ figures are only tested. The camera and the key are tried in windows of many siz
 | | |
 |-|-|
 | The rules, with no vars or views | `attempt`, `day`, `conditions`, `crew`, `inquiry`, `stripes`, `buckle`, `skeleton`, `stall`, `quotes`, `orders` |
-| Layout and timing, likewise | `halftone`, `lettering`, `film`, `camera`, `peel`, `geometry` |
+| Layout and timing, likewise | `halftone`, `lettering`, `film`, `camera`, `balloon`, `peel`, `geometry` |
 | The state | `edition`, `reader` |
 | The front page | `app`, `columns`, `picture`, `chart`, `axes`, `interview`, `portrait`, `coupon` |
 | The replay | `replay`, `strip`, `street`, `dragon`, `scenery`, `greengrocer` |

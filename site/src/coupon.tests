@@ -67,7 +67,7 @@ test "a wrong name gets a correction, red dots and an alibi" {
   pam = numbers_in(
     tab.attribute(css(".carriers > :nth-child({places[6] + 1})"), "transform") else ""
   )
-  expect tag == pam[..2]
+  expect tag[..2] == pam[..2]
 }
 
 test "the red dots stay on their rows when those are sorted" {

@@ -17,6 +17,9 @@ pub fn first_frame(attempt: Attempt) -> Time {
 pub fn last_frame(attempt: Attempt) -> Time {
   claim result > attempt.duration() and result % notch == 0
 
+  // There's always time to read the cry.
+  claim result >= attempt.shouted_at() + 1500
+
   attempt.duration().round_up(notch) + 1500
 }
 

@@ -25,6 +25,7 @@ fn next_frame(edit last: F64) -> Int {
 
 pub view Replay(index: Int, on.close) {
   var is_calm = Window.matches_media("(prefers-reduced-motion: reduce)")
+  var frame_width = wide_shot.width
   var close_up = wide_shot.width
   var flight: Flight? = none
   var age = if @is_calm { grown_at } else { 0 }
@@ -35,12 +36,17 @@ pub view Replay(index: Int, on.close) {
 
   task fit_camera {
     await page.watch_rect("#street", found => {
-      if found is some(frame) { @close_up = close_up_width(frame.width, frame.height) }
+      frame = found else return
+      @frame_width = frame.width
+      @close_up = close_up_width(frame.width, frame.height)
     })
   }
 
   task peel_off {
     var last = await Window.next_frame()
+
+    // In a short window, focusing the controls has scrolled the top of the street out of sight.
+    Window.scroll("replay", 0, 0)
     @flight = plan_flight(index)
     while @age < grown_at {
       elapsed = await next_frame(edit last)
@@ -49,6 +55,7 @@ pub view Replay(index: Int, on.close) {
   }
 
   <dialog.Dialog
+    id="replay"
     class="replay"
     style.--shown="{ease(F64(@age), 600.0, 1300.0) * 100.0}%"
     aria-label="Replay of attempt {@attempt.number}"
@@ -59,7 +66,7 @@ pub view Replay(index: Int, on.close) {
       <p>{particulars(@attempt)}</p>
       <button on.click={on.close()}><Icon name={icons.x}/>"Stick it back"</button>
     </header>
-    <div class="frame"><Street attempt={@attempt} time={@time} shot={@shot} growth={@growth}/></div>
+    <div class="frame"><Street attempt={@attempt} time={@time} shot={@shot} frame_width={@frame_width} growth={@growth}/></div>
     <Controls attempt={@attempt} time={edit @time} is_ready={@age >= grown_at}/>
     <Damage attempt={@attempt}/>
     if @age < grown_at and @flight is some(flight) {

@@ -3,4 +3,4 @@
 .crunch, .balloon path { stroke: var(--ink); stroke-width: 5; stroke-linejoin: round }
 .crunch { fill: #ffe45c }
 .balloon path { fill: white }
-.balloon text { font: 700 66px var(--font-heading); text-anchor: middle }
+.balloon text { font-family: var(--font-heading); font-weight: 700; text-anchor: middle }

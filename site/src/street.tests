@@ -3,7 +3,7 @@ import test_tabs { BoundingBox, BrowserTab, css, open_tab, wait }
 import ./crew { Shouter }
 import ./day { Day }
 import ./film { first_frame }
-import ./reading { click_row }
+import ./reading { click_row, point_at_dot }
 
 with test_tabs
 
@@ -54,10 +54,15 @@ test "every shouter's words can be read in any window, with or without motion" {
   var rng = random.new(Int(shouter))
   for (widest, tallest) in [(420, 900), (900, 320), (2000, 1100)] {
     attempt = attempts[rng.below(40)]
+    tab.set_reduced_motion(rng.chance(0.3))
+
+    // The keys hold on to the row, which the pointer mightn't reach once the window is short.
+    tab.resize(1280, 1200)
+    point_at_dot(tab, attempt.number - 1, 20)
+    tab.press_in(css("#chart"), "right")
     window_width = rng.between(360, widest)
     tab.resize(window_width, rng.between(260, tallest))
-    tab.set_reduced_motion(rng.chance(0.3))
-    click_row(tab, attempt.number - 1)
+    tab.press("enter")
     wait(3s)
     check_readable(tab, tab.texts(css(".balloon"))[0])
 

@@ -1,6 +1,7 @@
 // The replay's timing and commentary.
 import ./attempt { Attempt, Time, centimetre, is_flattened, metre }
 import ./crew { Bib, Place, crew_size, name_of }
+import ./skeleton { Skeleton, full_tail }
 import ./stall { knocks }
 
 // The slider moves by this many milliseconds, so the film begins and ends on a multiple of it.
@@ -67,6 +68,12 @@ pub proof fn commentary_keeps_the_secret(attempt: Attempt, line_up: [Bib; crew_s
 // The figures under the replay, each with its label.
 pub fn damage_report(attempt: Attempt) -> List<(Text, Text)> {
   claim never panics
+
+  // What's said of the van is what the replay shows, once the dragon has stopped.
+  spec tail = Skeleton(attempt, attempt.duration()).tail_length
+  claim (result[4].1 == "Spared") == (tail == full_tail)
+  claim (result[4].1 == "Tickled") == (tail < full_tail and not attempt.hits_van())
+  claim (result[4].1 == "Dented") == attempt.hits_van()
 
   squashes = attempt.squashes()
   worst = squashes.max() else panic("the crew isn't empty")

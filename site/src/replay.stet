@@ -66,7 +66,15 @@ pub view Replay(index: Int, on.close) {
       <p>{particulars(@attempt)}</p>
       <button on.click={on.close()}><Icon name={icons.x}/>"Stick it back"</button>
     </header>
-    <div class="frame"><Street attempt={@attempt} time={@time} shot={@shot} frame_width={@frame_width} growth={@growth}/></div>
+    <div class="frame">
+      <Street
+        attempt={@attempt}
+        time={@time}
+        shot={@shot}
+        frame_width={@frame_width}
+        growth={@growth}
+      />
+    </div>
     <Controls attempt={@attempt} time={edit @time} is_ready={@age >= grown_at}/>
     <Damage attempt={@attempt}/>
     if @age < grown_at and @flight is some(flight) {

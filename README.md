@@ -21,8 +21,6 @@ It's written in Stet, whose pages are experimental. It has only been tried in Ch
 
 ## Questions for the owner
 
-- **Is a touch a hit?** The 2 m tail crumples against the rear van even when that's “Spared”. It's
-  only “Dented” once the tail is down to 90 cm. Longer gaps would let some attempts stop clear.
 - **Must every replay reach the fruit?** About one in forty upsets none, and only a carrier can upset
   a crate, so the head can overlap one that stays up. The stall could be longer, and the head count.
 
@@ -60,6 +58,13 @@ camera and the views, that's only tested.
   behind it too if nobody reacts in under 55 ms, and on any day nobody does.
 - *Only tested:* that the carriers and the head swing wide enough to miss the front van, on real days
   and on generated attempts. So does the flame, given those 55 ms.
+
+**A touch isn't a dent.** The rear van is “Dented” once the 2 m tail is down to 90 cm. Otherwise it's
+“Tickled” if the tail ends with less than 2 m of room, and else “Spared”, which no day's gaps allow.
+The story counts only the dents.
+
+- *Proved:* the report says “Spared” just when the replay's tail ends at its full length, “Dented”
+  just when the van stopped it, and “Tickled” in between.
 
 **Dots, quotes and replays come from the same attempt.** All three are worked out from one `Attempt`.
 

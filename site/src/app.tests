@@ -20,8 +20,9 @@ test "the story's figures are the day's" {
     expect attempt.at(100_000)[39].position + 1_900_000 < attempt.gap
   }
 
-  expect open_tab("/").texts(css(".story b"))
-    == ["{flattenings.with_commas()} flattenings", "{dents} times"]
+  tab = open_tab("/")
+  expect tab.has_text(css(".story"), "The egg van was dented 144 times,")
+  expect tab.texts(css(".story b")) == ["{flattenings.with_commas()} flattenings", "{dents} times"]
 }
 
 test "the page and the replay fit a phone" {

@@ -21,7 +21,7 @@ pub view Story() {
     <p>
       "First-aiders counted "
       <b>"{@flattenings.with_commas()} flattenings"</b>
-      ". The egg van was struck "
+      ". The egg van was dented "
       <b>"{@dents} times"</b>
       ", and is now an omelette van."
     </p>

@@ -84,6 +84,12 @@ pub fn damage_report(attempt: Attempt) -> List<(Text, Text)> {
     ("Flattened", squashes.count(is_flattened).with_noun("carrier", "carriers")),
     ("Worst off", "{name_of(victim)}, {worst / centimetre} cm"),
     ("Fruit upset", knocks(attempt).size.with_noun("crate", "crates")),
-    ("The van", if attempt.hits_van() { "Dented" } else { "Spared" }),
+    ("The van", van_damage(attempt)),
   ]
+}
+
+fn van_damage(attempt: Attempt) -> Text {
+  if attempt.hits_van() { return "Dented" }
+  room = attempt.at(attempt.duration())[0].position
+  if room < full_tail * centimetre { "Tickled" } else { "Spared" }
 }

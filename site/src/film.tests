@@ -16,7 +16,7 @@ test "the commentary follows the shout" {
 
 test "the report adds up the damage" {
   expect damage_report(late_at(10)).map(line => line.1)
-    == ["5.4 seconds", "3 carriers", "Keith Dimmock, 150 cm", "2 crates", "Spared"]
+    == ["5.4 seconds", "3 carriers", "Keith Dimmock, 150 cm", "2 crates", "Tickled"]
   expect damage_report(cramped())[4].1 == "Dented"
 }
 

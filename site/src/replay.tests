@@ -185,11 +185,11 @@ test "the vans are as far apart as the heading says, and the fruit spills as rep
   expect tab.count(css(".crate.upset")) == 0
 }
 
-test "a van that's reported as spared is never crunched" {
+test "a van that's reported as tickled is never crunched" {
   tab = open_replay(104)
   wait(3s)
   tab.type("Moment", "{last_frame(Day(1974).attempts[104])}")
-  expect tab.is_visible("Spared") and tab.count(css(".crunch")) == 0
+  expect tab.is_visible("Tickled") and tab.count(css(".crunch")) == 0
 }
 
 test "the fruit in a row's quotes is the fruit that its replay spills" {

@@ -28,7 +28,7 @@ pub fn Skeleton.new(attempt: Attempt, time: Time) -> Skeleton {
     and identical(result.head, result.ribs[crew_size - 1])
 
   // The tail crumples to fit the room that the rear van leaves it, but never to nothing.
-  claim 90 <= result.tail_length <= carriers[0].x
+  claim 90 <= result.tail_length and result.tail_length == min(carriers[0].x, full_tail)
 
   spots = pose(attempt, time)
   var ribs = List<Rib>()

@@ -145,3 +145,14 @@ test "the commentary on Pam's alibi names none of its three latecomers" {
   expect remarks_on_latecomers(tab, Day(1974).attempts[6])
     == List.filled(3, "Somebody has stopped, and is keeping it quiet.")
 }
+
+test "a double click on Accuse brings no objection, and doesn't skip the prize" {
+  tab = open_tab("/")
+  tab.type("Bib number or name", "16")
+  tab.double_click("Accuse")
+  expect tab.is_visible("Correction") and tab.count(css(".objection")) == 0
+  tab.type("Bib number or name", "21")
+  tab.double_click("Accuse")
+  expect tab.is_visible("Carnival Monday, 1974")
+  expect tab.has_text(css(".verdict"), "You win the melon, less the cost of 1 apology.")
+}

@@ -156,3 +156,30 @@ test "a double click on Accuse brings no objection, and doesn't skip the prize" 
   expect tab.is_visible("Carnival Monday, 1974")
   expect tab.has_text(css(".verdict"), "You win the melon, less the cost of 1 apology.")
 }
+
+// What the page shows after each press of a button in a whole game, which has one blank entry.
+fn play_through(window_width: Int, press: fn(BrowserTab, Str)) -> List<Text> {
+  tab = open_tab("/")
+  tab.resize(window_width, 900)
+  var screens = List<Text>()
+  for entry in ["21", "16", "", "10"] {
+    tab.type("Bib number or name", entry)
+    for button in ["Accuse", "Read next year’s paper"] {
+      if not tab.is_visible(button) { continue }
+      press(tab, button)
+      screens.push(tab.texts(css(".dateline, .coupon, dialog h2")).join(" | "))
+    }
+  }
+
+  tab.close()
+  screens
+}
+
+// The first click changes the coupon, so what the second lands on depends on the width.
+test "all through a game, a double click on the coupon does what a single click does" {
+  set_time_limit(120s)
+  window_width = each(360, 600, 1000, 1089, 1280)
+  single = play_through(window_width, (tab, button) => tab.click(button))
+  expect single.size == 6 and single.count(screen => screen.contains("Our lawyers")) == 1
+  expect play_through(window_width, (tab, button) => tab.double_click(button)) == single
+}

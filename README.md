@@ -10,6 +10,7 @@ the fatter the dot, the harder they were squashed.
 - **Sort the rows** by gap length, speed or who was shouting.
 - **Name the dawdler** who always passes “Stop!” on late, by their bib or the start of either name.
   A wrong name gets a printed apology. The right one gets you next year's paper, and a new puzzle.
+  On the coupon's buttons, a double click counts as one, as do two taps on one spot within 600 ms.
 
 Everybody starts with the same paper, and nothing is saved.
 

@@ -2,6 +2,7 @@
 import widgets/combobox
 import ./crew { Bib, first_name_of, name_of, search }
 import ./edition
+import ./geometry { Point }
 import ./inquiry { alibi, streaks_of }
 import ./portrait { Portrait }
 import ./reader
@@ -32,6 +33,7 @@ view Entry() {
   fn write(text: Str) {
     @query = text
     @is_unclear = false
+    @last_click = none
   }
 
   fn send() {
@@ -41,7 +43,7 @@ view Entry() {
     }
 
     edition.accuse(bib)
-    write("")
+    @query = ""
   }
 
   <h2>"Name the dawdler"</h2>
@@ -64,7 +66,7 @@ view Entry() {
         view row(bib) { "{bib}. {name_of(bib)}" }
       </combobox.Combobox>
     </div>
-    <button class="primary">"Accuse"</button>
+    <Button class="primary">"Accuse"</Button>
   </form>
   if @is_unclear {
     <p class="objection">"Our lawyers need one name, or a number from 1 to 40."</p>
@@ -77,9 +79,9 @@ view Correction(bib: Bib) {
     "{name_of(bib)}, now marked in red, starts a streak in {streaks_of(edition.rows, bib)} of the {edition.rows.size} rows. "
     "The Bugle apologises, and has sent round some fruit."
   </p>
-  <button on.click={reader.replay(alibi(edition.rows, bib))}>
+  <Button on.press={reader.replay(alibi(edition.rows, bib))}>
     "Watch {first_name_of(bib)}’s alibi"
-  </button>
+  </Button>
   if reader.order != :shouter { <p><em>"A source suggests asking who was shouting."</em></p> }
 }
 
@@ -99,5 +101,25 @@ view Confession(bib: Bib) {
       ", less the cost of {apologies.with_noun("apology", "apologies")}."
     }
   </p>
-  <button class="primary" on.click={reader.read_next_year()}>"Read next year’s paper"</button>
+  <Button class="primary" on.press={reader.read_next_year()}>"Read next year’s paper"</Button>
+}
+
+// Ignores the second half of a double click, since the first has changed what's under the pointer.
+view Button(on.press, children: view(), ...button) {
+  <button ... on.click={if is_repeat(event) { event.prevent_default() } else { on.press() }}>
+    children()
+  </button>
+}
+
+type Click { spot: Point, time: F64 }
+
+// The latest click on a button, if nothing has been written since.
+var last_click: Click? = none
+
+// The browser may count two taps as two single clicks, so this goes by time and place as well.
+fn is_repeat(event: PointerEvent) -> Bool {
+  if event.click_count != 1 { return event.click_count > 1 }
+  click = Click { spot: Point { x: event.client_x, y: event.client_y }, time: event.time_stamp }
+  last = replace(edit @last_click, click) else return false
+  click.time - last.time < 600.0 and (click.spot - last.spot).length() < 24.0
 }

@@ -1,4 +1,4 @@
-import test_tabs { BrowserTab, css, open_tab, wait }
+import test_tabs { BrowserTab, css, open_blank_tab, open_tab, wait }
 import ./attempt { Attempt }
 import ./day { Day }
 import ./reading { numbers_at, numbers_in, printed_rows, remarks_on_latecomers, send_coupon }
@@ -167,6 +167,7 @@ fn play_through(window_width: Int, press: fn(BrowserTab, Str)) -> List<Text> {
     for button in ["Accuse", "Read next year’s paper"] {
       if not tab.is_visible(button) { continue }
       press(tab, button)
+      wait(1s)
       screens.push(tab.texts(css(".dateline, .coupon, dialog h2")).join(" | "))
     }
   }
@@ -182,4 +183,19 @@ test "all through a game, a double click on the coupon does what a single click 
   single = play_through(window_width, (tab, button) => tab.click(button))
   expect single.size == 6 and single.count(screen => screen.contains("Our lawyers")) == 1
   expect play_through(window_width, (tab, button) => tab.double_click(button)) == single
+}
+
+test "a double tap counts as one too, but a later tap on a blank entry gets the objection" {
+  tab = open_blank_tab()
+  tab.add_touch_screen()
+  tab.resize(360, 740)
+  tab.visit("/")
+  tab.type("Bib number or name", "16")
+  tab.tap("Accuse")
+  wait(200ms)
+  tab.tap("Accuse")
+  expect tab.is_visible("Correction") and tab.count(css(".objection")) == 0
+  wait(1s)
+  tab.tap("Accuse")
+  expect tab.count(css(".objection")) == 1
 }

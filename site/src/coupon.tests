@@ -89,7 +89,7 @@ test "accusing somebody twice costs only one apology" {
 test "a blank, unknown or vague entry accuses nobody" {
   set_time_limit(120s)
   tab = open_tab("/")
-  send_coupon(tab, each("", "41", "Zebedee", "an", "pa"))
+  send_coupon(tab, each("", "41", "Zebedee", "an", "pa", "21. Pam Entwistle", "bib 41"))
   expect tab.count(css(".objection")) == 1 and tab.count(css(".verdict")) == 0
 }
 
@@ -198,4 +198,11 @@ test "a double tap counts as one too, but a later tap on a blank entry gets the 
   wait(1s)
   tab.tap("Accuse")
   expect tab.count(css(".objection")) == 1
+}
+
+test "Una can be accused in each of the ways that the paper prints her" {
+  set_time_limit(120s)
+  tab = open_tab("/")
+  send_coupon(tab, each("21. Una Doyle", "una doyle, bib 21", "Bib 21"))
+  expect tab.texts(css("h1")) == ["It was Una Doyle"]
 }

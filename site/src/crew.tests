@@ -23,3 +23,19 @@ test "a piece of a name finds its carrier just if it's how one of their names be
     }
   }
 }
+
+test "a number with a name finds a carrier just if both are theirs, in any case of letters" {
+  number = each(0..=41)
+  for bib in in_bib_order() {
+    for entry in ["{number}. {name_of(bib)}", "{name_of(bib)}, bib {number}"] {
+      expected: List<Bib> = if number == bib { [bib] } else { [] }
+      for written in [entry, entry.lower_ascii(), " {entry.upper_ascii()} "] {
+        expect search(written) == expected
+      }
+    }
+
+    for word in ["bib", "Bib", "BIB"] {
+      expect search("{word} {number}").has(bib) == (number == bib)
+    }
+  }
+}

@@ -9,6 +9,7 @@ the fatter the dot, the harder they were squashed.
   it and wind it back. On a touch screen, the quote has a button for this.
 - **Sort the rows** by gap length, speed or who was shouting.
 - **Name the dawdler** who always passes “Stop!” on late, by their bib or the start of either name.
+  “16. Pam Entwistle”, “Pam Entwistle, bib 16” and “bib 16” work too, if number and name agree.
   A wrong name gets a printed apology. The right one gets you next year's paper, and a new puzzle.
   On the coupon's buttons, a double click counts as one, as do two taps on one spot within 600 ms.
 

@@ -46,14 +46,20 @@ pub fn name_of(bib: Bib) -> Str { names[bib - 1] }
 
 pub fn first_name_of(bib: Bib) -> Str { name_of(bib).cut(' ').0 }
 
-// The carriers whose bib is this number, or whose name or surname begins with this.
+// The carriers who fit all that the query gives: a bib, the start of a name or surname, or both.
 pub fn search(query: Str) -> List<Bib> {
-  wanted = query.trim().lower_ascii()
-  var found = List<Bib>()
-  for bib in 1..=crew_size {
-    is_named = " {name_of(bib)}".lower_ascii().contains(" {wanted}")
-    if wanted.to_int() == bib or is_named { found.push(bib) }
-  }
+  (number, name) = split_entry(query.trim().lower_ascii())
+  in_bib_order().filter(
+    bib => (number is none or number == bib) and " {name_of(bib)}".lower_ascii().contains(" {name}")
+  )
+}
 
-  found
+// The paper prints a carrier as "21", "21. una doyle", "bib 21" or "una doyle, bib 21".
+fn split_entry(entry: Str) -> (Int?, Text) {
+  (start, rest) = entry.cut('.')
+  if start.to_int() is some(number) { return (number, (rest else "").trim()) }
+  if entry.strip_prefix("bib ")?.to_int() is some(number) { return (number, "") }
+
+  (name, digits) = entry.cut_text(", bib ")
+  if digits?.to_int() is some(number) { (number, name) } else { (none, entry) }
 }

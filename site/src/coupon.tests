@@ -206,3 +206,15 @@ test "Una can be accused in each of the ways that the paper prints her" {
   send_coupon(tab, each("21. Una Doyle", "una doyle, bib 21", "Bib 21"))
   expect tab.texts(css("h1")) == ["It was Una Doyle"]
 }
+
+// A placeholder can't be measured, so its words are typed in its place.
+fn check_prompt(tab: BrowserTab, window_width: Int) {
+  tab.resize(window_width, 900)
+  field = css(".coupon input")
+  placeholder = tab.attribute(field, "placeholder")
+  expect placeholder is not none or tab.is_visible(css(".coupon label", text: "Bib number or name"))
+  tab.type(field, placeholder else "")
+  expect not tab.overflows_horizontally(css(".coupon, .coupon label, .coupon input"))
+}
+
+test "at a desk, the coupon's prompt is whole" { check_prompt(open_tab("/"), 1280) }

@@ -218,3 +218,9 @@ fn check_prompt(tab: BrowserTab, window_width: Int) {
 }
 
 test "at a desk, the coupon's prompt is whole" { check_prompt(open_tab("/"), 1280) }
+
+test "the coupon's prompt is whole at any width" {
+  set_time_limit(120s)
+  tab = open_tab("/")
+  for window_width in 320..1600 by 35 { check_prompt(tab, window_width) }
+}

@@ -53,11 +53,11 @@ view Entry() {
     ". Sorted the right way, our picture shows who. First prize: a bruised melon."
   </p>
   <form on.submit={send()}>
+    <label for="suspect">"Bib number or name"</label>
     // The combobox adds elements beside its field, which mustn't push the button along.
     <div>
       <combobox.Combobox
-        aria-label="Bib number or name"
-        placeholder="Bib number or name"
+        id="suspect"
         text={@query}
         options={@matches}
         on.input={write(value)}

@@ -207,14 +207,13 @@ test "Una can be accused in each of the ways that the paper prints her" {
   expect tab.texts(css("h1")) == ["It was Una Doyle"]
 }
 
-// A placeholder can't be measured, so its words are typed in its place.
 fn check_prompt(tab: BrowserTab, window_width: Int) {
   tab.resize(window_width, 900)
-  field = css(".coupon input")
-  placeholder = tab.attribute(field, "placeholder")
-  expect placeholder is not none or tab.is_visible(css(".coupon label", text: "Bib number or name"))
-  tab.type(field, placeholder else "")
-  expect not tab.overflows_horizontally(css(".coupon, .coupon label, .coupon input"))
+  expect tab.is_visible(css(".coupon label", text: "Bib number or name"))
+  expect not tab.overflows_horizontally(css(".coupon, .coupon label"))
+
+  // A placeholder can't wrap, so a narrow field would cut it.
+  expect tab.attribute(css(".coupon input"), "placeholder") is none
 }
 
 test "at a desk, the coupon's prompt is whole" { check_prompt(open_tab("/"), 1280) }

@@ -21,11 +21,6 @@ Everybody starts with the same paper, and nothing is saved.
 
 It's written in Stet, whose pages are experimental. It has only been tried in Chromium.
 
-## Questions for the owner
-
-- **Must every replay reach the fruit?** About one in forty upsets none, and only a carrier can upset
-  a crate, so the head can overlap one that stays up. The stall could be longer, and the head count.
-
 ## How the dragon works
 
 The crew sets off 80 cm apart. The shout goes to the tail, and each carrier stops on hearing it and
@@ -37,6 +32,9 @@ The brief leaves some things open, and these were decided here. A column is a pl
 and each of the five shouters lines the crew up differently, which is why only one order exposes the
 dawdler. Other carriers are late now and then, as false trails. A marching band slows the message
 and sets the pace, which gives the other pictures their shapes.
+
+Not every replay reaches the fruit. Only carriers upset crates, so the head may hang over one that
+stays up.
 
 ## The rules, and how they're checked
 
@@ -133,8 +131,9 @@ opens at its top.
 - *Only tested:* that each tab has the right measure, and prints the rows in that order.
 
 The simulation is also tested against a plain model that walks the crew a millisecond at a time. The
-peel, the camera, the rolling fruit, the controls, the coupon's search, the key and the story's
-figures are only tested. The camera and the key are tried in windows of many sizes.
+peel, the camera, the rolling fruit, the controls, the coupon's search and double clicks, the key and
+the story's figures are only tested. The camera, the key and the coupon's prompt are tried in windows
+of many sizes.
 
 ## The code, in site/src
 

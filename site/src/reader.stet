@@ -9,9 +9,14 @@ import ./orders { Order }
 pub var scale = 1.0
 
 task measure_chart {
-  await page.watch_rect("#chart", found => {
-    if found is some(chart) { @scale = chart.width / halftone.width }
-  })
+  // Sorting changes the chart's height, which can bring in a scroll bar.
+  restart on @order
+
+  await next_draw()
+  loop {
+    if page.rect("#chart") is some(chart) { @scale = chart.width / halftone.width }
+    await Window.wait_for(["resize"])
+  }
 }
 
 pub var order = Order.time

@@ -2,7 +2,6 @@
 import widgets/combobox
 import ./crew { Bib, first_name_of, name_of, search }
 import ./edition
-import ./geometry { Point }
 import ./inquiry { alibi, streaks_of }
 import ./portrait { Portrait }
 import ./reader
@@ -15,7 +14,7 @@ const confessions = [
 ]
 
 pub view Coupon() {
-  <section class="coupon" tabindex="-1" aria-live="polite">
+  <section class="coupon" tabindex="-1" aria-live="polite" on.mousedown={keep_unselected(event)}>
     if edition.exposed is some(bib) {
       <Confession bib={bib}/>
     } else {
@@ -111,15 +110,24 @@ view Button(on.press, children: view(), ...button) {
   </button>
 }
 
-type Click { spot: Point, time: F64 }
-
 // The latest click on a button, if nothing has been written since.
-var last_click: Click? = none
+var last_click: PointerEvent? = none
 
 // The browser may count two taps as two single clicks, so this goes by time and place as well.
 fn is_repeat(event: PointerEvent) -> Bool {
   if event.click_count != 1 { return event.click_count > 1 }
-  click = Click { spot: Point { x: event.client_x, y: event.client_y }, time: event.time_stamp }
-  last = replace(edit @last_click, click) else return false
-  click.time - last.time < 600.0 and (click.spot - last.spot).length() < 24.0
+  is_second_tap = follows_last_click(event)
+  @last_click = event
+  is_second_tap
+}
+
+fn follows_last_click(event: PointerEvent) -> Bool {
+  last = @last_click else return false
+  distance = (event.client_x - last.client_x).hypot(event.client_y - last.client_y)
+  event.time_stamp - last.time_stamp < 600.0 and distance < 24.0
+}
+
+// Where words have taken a button's place, a double click would select one.
+fn keep_unselected(event: PointerEvent) {
+  if event.click_count > 1 and follows_last_click(event) { event.prevent_default() }
 }

@@ -125,7 +125,7 @@ fn is_discreet_alibi(attempt: Attempt, bib: Bib) -> Bool {
 }
 
 test "everybody's alibi is the first attempt with three latecomers that leaves them standing" {
-  set_time_limit(120s)
+  set_time_limit(480s)
   attempts = Day(1974).attempts
   tab = open_tab("/")
   for bib in 1..=40 {

@@ -65,6 +65,7 @@ The story counts only the dents.
 
 - *Proved:* the report says “Spared” just when the replay's tail ends at its full length, “Dented”
   just when the van stopped it, and “Tickled” in between.
+- *Only tested:* that the full length is 2 m, and that 1974 spares none.
 
 **Dots, quotes and replays come from the same attempt.** All three are worked out from one `Attempt`.
 
@@ -108,7 +109,7 @@ start and the accused isn't flattened, however the rows are sorted. If there's n
 
 - *Proved,* for any year: anybody who's wrongly accused has an alibi, and wasn't late in it. It's the
   first row that qualifies, or else attempt 1.
-- *Only tested:* that a row needs three streaks to qualify, and that the button plays that attempt.
+- *Only tested:* which rows qualify, and that the button plays that row.
 
 **The commentary keeps the secret.** It calls every latecomer “Somebody” until that year's dawdler
 has been named. Quotes, “Worst off” and the label on the accused always give names.

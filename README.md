@@ -12,6 +12,7 @@ the fatter the dot, the harder they were squashed.
   “16. Pam Entwistle”, “Pam Entwistle, bib 16” and “bib 16” work too, if number and name agree.
   A wrong name gets a printed apology. The right one gets you next year's paper, and a new puzzle.
   On the coupon's buttons, a double click counts as one, as do two taps on one spot within 600 ms.
+- **Chair the committee,** once the dawdler is named, and see the day as it might have been.
 
 Everybody starts with the same paper, and nothing is saved.
 
@@ -35,6 +36,32 @@ and sets the pace, which gives the other pictures their shapes.
 
 Not every replay reaches the fruit. Only carriers upset crates, so the head may hang over one that
 stays up.
+
+## How the committee works
+
+Once that year's dawdler is named, there are six motions and a fund of £10. Tick a motion to carry
+it, and untick it for your money back. One that you can't afford says how much you're short. Each
+year, every motion takes the price that the one below it had, and the last takes the first's.
+
+| Motion | 1974's price | In every attempt |
+|-|-|-|
+| Dawdler to the front | £2 | The dawdler takes the front place, and those who were ahead move one place tailward. Each keeps their own delay. |
+| Elocution lessons | £6 | The dawdler's delay is 80 ms. |
+| Strong tea | £5 | Every other latecomer's delay is 80 ms. |
+| Band to the pub | £4 | Nobody who was prompt takes over 80 ms. |
+| Speed limit | £3 | Any speed over 0.90 m/s becomes that. |
+| Move the vans | £3 | The gap grows by 2 m, to 36 m at most. |
+
+Ticking or unticking shows the *rerun:* the same 200 attempts under the carried motions, in the order
+that you chose. Its caption is “Artist's impression.” and those motions, and its quotes and replays
+say “Attempt 27, rerun”. While any motion is carried, a switch offers “As it was” and “As it might
+have been”. The replay has the same switch, which there starts the other film from its beginning.
+Everything in the chart and the replay follows the picture that's shown. The headline, the story and
+“Stop press” always tell of the real day.
+
+The minutes give the money left, and the rerun's flattenings and dents against the real day's,
+whichever picture is shown. You have a rosette while no affordable choice would flatten fewer. Next
+year's paper starts on its real day, with no committee, and then a fresh £10.
 
 ## The rules, and how they're checked
 
@@ -99,7 +126,8 @@ The story counts only the dents.
 
 **The bibs can be read** in any window from 360 pixels wide, with all forty columns in view. Their
 type is at least 10 pixels, and none overlaps a bib or a dot. On a narrow chart they take turns
-between two lines, each with a leader down to its column, and the chart grows taller.
+between two lines, each with a leader down to its column, and the chart grows taller. The readings
+and the words along the top get the same 10 pixels, and overlap nothing.
 
 - *Proved:* the size that's chosen comes to 10 pixels or more, on any chart from 312 pixels wide.
 - *Only tested,* at 32 widths: that they're drawn at that size, over their columns, with no overlaps.
@@ -124,6 +152,8 @@ opens at its top.
 
 - *Proved:* the film runs for at least a second and a half after the shout.
 - *Only tested:* that the words are whole and legible, on generated attempts and in random windows.
+
+**The replay's bottom edge never cuts through the band.**
 
 **Sorting loses nothing.**
 

@@ -1,6 +1,7 @@
-// Attempts that are simple enough to work out by hand.
+// Attempts that are simple enough to work out by hand, and choices of motions.
 import ./attempt { Attempt, metre }
 import ./crew { Place, crew_size }
+import ./motions { Choice, Motion }
 
 // At a metre a second and a tenth of a second each, everybody loses 10 cm. Bib 1 has the tail.
 pub fn tidy() -> Attempt {
@@ -25,3 +26,15 @@ pub fn late_at(place: Place) -> Attempt {
 
 // The gap is two metres shorter than the dragon.
 pub fn cramped() -> Attempt { Attempt { ..tidy(), gap: 32 * metre } }
+
+pub fn choice_of(motions: [Motion]) -> Choice {
+  var choice = Choice {}
+  for motion in motions { choice = choice.toggled(motion) }
+  choice
+}
+
+pub fn affordable_choices(year: Int) -> List<Choice> {
+  var choices: List<Choice> = [Choice {}]
+  for motion in Motion.all { choices.append(choices.map(choice => choice.toggled(motion))) }
+  choices.filter(choice => choice.cost(year) <= 10)
+}

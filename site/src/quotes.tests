@@ -1,6 +1,6 @@
 import ./buckle { pose }
 import ./day { Day }
-import ./samples { cramped, late_at, tidy }
+import ./samples { cramped, late_at, reruns_of_1974, tidy }
 import ./stall { Fruit, knocks }
 
 test "each carrier complains of what happened to them" {
@@ -76,4 +76,14 @@ test "all day, a quote names just the fruit that its carrier ends up in, and tha
   }
 
   expect mentions > 200
+}
+
+test "with elocution and no band, no quote blames the band or makes an excuse for Una" {
+  for attempt in reruns_of_1974([:elocution, :pub_trip]) {
+    for place, bib in attempt.line_up {
+      words = quote(attempt, place)
+      expect not band_complaints(attempt, place).any(line => words.starts_with(line))
+      expect bib != 21 or not excuses(attempt, place).any(line => words.starts_with(line))
+    }
+  }
 }

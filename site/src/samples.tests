@@ -1,7 +1,9 @@
 // Attempts that are simple enough to work out by hand, and choices of motions.
 import ./attempt { Attempt, metre }
 import ./crew { Place, crew_size }
+import ./day { Day }
 import ./motions { Choice, Motion }
+import ./rerun { rerun }
 
 // At a metre a second and a tenth of a second each, everybody loses 10 cm. Bib 1 has the tail.
 pub fn tidy() -> Attempt {
@@ -37,4 +39,9 @@ pub fn affordable_choices(year: Int) -> List<Choice> {
   var choices: List<Choice> = [Choice {}]
   for motion in Motion.all { choices.append(choices.map(choice => choice.toggled(motion))) }
   choices.filter(choice => choice.cost(year) <= 10)
+}
+
+// Una Doyle, bib 21, is the dawdler.
+pub fn reruns_of_1974(motions: [Motion]) -> List<Attempt> {
+  Day(1974).attempts.map(attempt => rerun(attempt, 21, choice_of(motions)))
 }

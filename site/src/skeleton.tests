@@ -2,7 +2,7 @@ import test_tabs { css, open_tab }
 import ./attempt { centimetre, reaction_time }
 import ./day { Day }
 import ./reading { click_row }
-import ./samples { tidy }
+import ./samples { affordable_choices, reruns_of_1974, tidy }
 
 // A box round the head, with its mane and flame, measured from its carrier.
 const head_back = 50
@@ -30,6 +30,13 @@ fn check_head_misses_van(attempt: Attempt, reach: Int = head_front) {
 
 test "the head misses the front van on its way in, all day" {
   for attempt in Day(each(1974..1979)).attempts { check_head_misses_van(attempt) }
+}
+
+test "the head misses the front van in every rerun that the committee can afford" {
+  set_time_limit(120s)
+  for choice in affordable_choices(1974) {
+    for attempt in reruns_of_1974(choice.motions()) { check_head_misses_van(attempt) }
+  }
 }
 
 test "the head misses the front van in any year" (year: Int, index: u8) {

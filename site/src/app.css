@@ -38,14 +38,20 @@ main {
 .picture { grid-area: picture }
 .inquiry { grid-area: inquiry; display: grid; align-content: start; gap: 1rem }
 .report { grid-area: story }
+.committee { grid-area: committee }
 
 @media (width > 68rem) {
-  .report { padding-right: 1rem; border-right: 1px solid }
+  .report, .committee { padding-right: 1rem; border-right: 1px solid }
   .inquiry { padding-left: 1rem; border-left: 1px solid }
+
+  /* The committee takes the story's column, so that the motions are beside the chart. */
+  .has-committee { grid-template-areas: "splash splash splash" "committee picture inquiry" "story story story" }
+  .has-committee .report { padding: 0.8rem 0 0; border-top: 1px solid; border-right: 0 }
 }
 
 @media (width <= 68rem) {
   main { grid-template: "splash" "picture" "inquiry" "story" / minmax(0, 1fr) }
+  .has-committee { grid-template-areas: "splash" "picture" "inquiry" "committee" "story" }
   .inquiry { grid-template-columns: repeat(auto-fit, minmax(16rem, 1fr)); align-items: start }
 }
 

@@ -3,6 +3,7 @@ import ./columns { Key, SmallAds, Story }
 import ./coupon { Coupon }
 import ./crew { name_of }
 import ./edition
+import ./meeting { Meeting }
 import ./picture { Picture }
 import ./reader
 import ./replay { Replay }
@@ -10,10 +11,13 @@ import ./replay { Replay }
 view Page() {
   <div class="paper light">
     <Masthead/>
-    <main>
+    <main class.has-committee={edition.sitting is not none}>
       <Splash/>
       <div class="picture"><Picture/></div>
       <aside class="inquiry"><Key/><Coupon/></aside>
+      if edition.sitting is some(committee) {
+        <div class="committee"><Meeting committee={committee}/></div>
+      }
       <div class="report"><Story/></div>
     </main>
     <SmallAds/>

@@ -1,12 +1,13 @@
 // The rest of the front page: the story, the key to the picture and the small ads.
-import ./attempt { centimetre, is_flattened }
+import ./attempt { centimetre }
+import ./committee
 import ./edition
 import ./halftone { dot_radius }
 import ./reader
 
 pub view Story() {
-  live flattenings = edition.rows.sum(row => row.dots.count(is_flattened))
-  live dents = edition.attempts.count(attempt => attempt.hits_van())
+  live flattenings = committee.flattenings(edition.attempts)
+  live dents = committee.dents(edition.attempts)
 
   <article class="story">
     <h2>"“Loads of room,” carriers were told"</h2>

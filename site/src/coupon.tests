@@ -168,7 +168,7 @@ fn play_through(window_width: Int, press: fn(BrowserTab, Str)) -> List<Text> {
       if not tab.is_visible(button) { continue }
       press(tab, button)
       wait(1s)
-      screens.push(tab.texts(css(".dateline, .coupon, dialog h2")).join(" | "))
+      screens.push(tab.texts(css(".dateline, .coupon, .committee, dialog h2")).join(" | "))
     }
   }
 

@@ -9,8 +9,8 @@ import ./orders { Order }
 pub var scale = 1.0
 
 task measure_chart {
-  // Sorting changes the chart's height, which can bring in a scroll bar.
-  restart on @order
+  // Sorting changes the page's height, and so does the committee. That can bring in a scroll bar.
+  restart on @order, edition.exposed
 
   await next_draw()
   loop {

@@ -1,5 +1,5 @@
 // Reads the chart back from the page, with no help from the code that laid it out.
-import test_tabs { BrowserTab, css }
+import test_tabs { BrowserTab, css, open_tab }
 import ./attempt { Attempt }
 
 pub data PrintedRow { index: Int, x: F64, y: F64, radii: List<F64> }
@@ -46,6 +46,15 @@ pub fn click_row(tab: BrowserTab, index: Int) {
 pub fn send_coupon(tab: BrowserTab, who: Str) {
   tab.type("Bib number or name", who)
   tab.click("Accuse")
+}
+
+// The paper of 1974, with Una Doyle named and these motions ticked.
+pub fn open_committee(motions: [Str]) -> BrowserTab {
+  tab = open_tab("/")
+  tab.set_frame_rate(4)
+  send_coupon(tab, "21")
+  for motion in motions { tab.click(motion) }
+  tab
 }
 
 // Winds the open replay to each of its latecomers in turn, and reads the commentary.

@@ -1,6 +1,5 @@
 // The words and numbers round the edge of the chart.
 import ./attempt { Attempt }
-import ./edition
 import ./halftone { Block, column_x, margin, width }
 import ./reader
 
@@ -10,7 +9,7 @@ pub view Axes() {
   <g class="axes">
     if reader.order == :shouter {
       for block in reader.layout.blocks {
-        <LineUp block={block} attempt={edition.attempts[block.first]}/>
+        <LineUp block={block} attempt={reader.attempts[block.first]}/>
       }
     } else {
       <Scale/>
@@ -25,7 +24,7 @@ view Scale() {
   for rank in marked_ranks {
     index = reader.layout.ranking[rank]
     <text class="reading at-end" x={margin - 5.0} y={reader.layout.starts[index].y}>
-      {reader.order.reading(edition.attempts[index])}
+      {reader.order.reading(reader.attempts[index])}
     </text>
   }
 }

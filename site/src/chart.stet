@@ -23,7 +23,7 @@ fn on_chart(event: PointerEvent) -> Point {
   Point { x: event.x, y: event.y } * (width / event.width)
 }
 
-fn point(at: Point) { reader.point_at(reader.layout.dot_at(at, edition.rows)) }
+fn point(at: Point) { reader.point_at(reader.layout.dot_at(at, reader.rows)) }
 
 fn hover(event: PointerEvent) {
   // The keys can scroll the chart under a resting mouse, which then reports a move.
@@ -90,7 +90,7 @@ pub view Chart() {
     >
       <Axes/>
       <g class="dots">
-        for index, row in edition.rows key index {
+        for index, row in reader.rows key index {
           <DotRow index={index} squashes={row.dots}/>
         }
       </g>
@@ -111,8 +111,8 @@ pub view Chart() {
 // The accused carrier's dot in every row, which slides along with that row.
 view Accused(bib: Bib) {
   <g class="accused">
-    for index, row in edition.rows key index {
-      place = edition.attempts[index].place_of(bib)
+    for index, row in reader.rows key index {
+      place = reader.attempts[index].place_of(bib)
       start = reader.layout.starts[index]
       <circle
         cx={column_x(place)}
@@ -127,7 +127,7 @@ view Accused(bib: Bib) {
 view Highlight(dot: Dot) {
   start = reader.layout.starts[dot.index]
   centre = reader.layout.centre(dot)
-  squashes = edition.rows[dot.index].dots
+  squashes = reader.rows[dot.index].dots
 
   <rect class="ribbon" x={margin - 5.0} y={start.y - 6.0} width={width - margin + 5.0} height="12"/>
   <path d={dots_path(squashes)} transform="translate({start.x} {start.y})"/>

@@ -2,7 +2,6 @@
 import widgets/floating
 import ./attempt { centimetre, is_flattened }
 import ./crew { name_of }
-import ./edition
 import ./halftone { Dot }
 import ./orders { particulars }
 import ./portrait { Portrait }
@@ -18,9 +17,9 @@ fn condition(squash: Int) -> Str {
 }
 
 pub view Interview(dot: Dot, has_button: Bool) {
-  attempt = edition.attempts[dot.index]
+  attempt = reader.attempts[dot.index]
   bib = attempt.line_up[dot.place]
-  squash = edition.rows[dot.index].dots[dot.place]
+  squash = reader.rows[dot.index].dots[dot.place]
 
   <floating.Panel
     id="interview"
@@ -34,7 +33,7 @@ pub view Interview(dot: Dot, has_button: Bool) {
         <p class="squash">"{condition(squash)} by {squash / centimetre} cm"</p>
         <blockquote>"“{quote(attempt, dot.place)}”"</blockquote>
       </div>
-      <p class="particulars">"Attempt {attempt.number}: {particulars(attempt)}"</p>
+      <p class="particulars">"Attempt {reader.number_of(attempt)}: {particulars(attempt)}"</p>
       if has_button {
         <button class="primary" on.click={reader.replay(dot.index)}>"Replay this row"</button>
       }

@@ -4,7 +4,7 @@ import ./chart { Chart }
 import ./orders { Order }
 import ./reader
 
-table caption(order: Order) -> (Str, Str) {
+table caption(order: Order) -> (Str, Text) {
   :time    => ("Our picture.", "The first attempt is at the top. The grey serpent is the silver band, which marched up and down all day drowning people out.")
   :gap     => ("The thin end.", "The shortest gap is at the top. The dragon is 34 m long, and the black wedge is its tail finding that out.")
   :speed   => ("Downhill all the way.", "The slowest attempt is at the top. The slope is the band again: the nearer it got to the head, the faster they backed away.")
@@ -23,7 +23,11 @@ pub view Picture() {
     view label(order) { {order.label} }
   </tabs.Tabs>
   <tabs.Panel id="orders" class="panel">
-    (title, words) = caption(reader.order)
+    (title, words) = if reader.is_rerun {
+      ("Artist’s impression.", "{reader.carried.map(motion => motion.label).join(". ")}.")
+    } else {
+      caption(reader.order)
+    }
     <figure>
       <figcaption><b>{title}</b>" {words}"</figcaption>
       <Chart/>

@@ -1,8 +1,11 @@
 // How the reader is looking at the chart.
 import page
+import ./attempt { Attempt }
 import ./edition
 import ./halftone { Dot, Layout }
+import ./inquiry { row_of }
 import ./lettering { lettering_for }
+import ./motions { Motion }
 import ./orders { Order }
 
 // How many pixels one of the chart's units takes.
@@ -19,9 +22,26 @@ task measure_chart {
   }
 }
 
+pub live carried: List<Motion> = edition.sitting?.carried.motions() else []
+pub live is_rerun = not @carried.is_empty()
+
+// The picture that's shown. Its dots, quotes and replays are all read from here.
+pub live attempts = if @is_rerun and edition.sitting is some(committee) {
+  committee.attempts()
+} else {
+  edition.attempts
+}
+
+pub live rows = @attempts.map(row_of)
+
+// What follows the word "Attempt", so that nobody takes a rerun for news.
+pub fn number_of(attempt: Attempt) -> Text {
+  if @is_rerun { "{attempt.number}, rerun" } else { "{attempt.number}" }
+}
+
 pub var order = Order.time
 pub live lettering = lettering_for(@scale)
-pub live layout = Layout(edition.attempts, @order, @lettering)
+pub live layout = Layout(@attempts, @order, @lettering)
 
 pub var pointed: Dot? = none
 

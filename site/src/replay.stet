@@ -9,6 +9,7 @@ import ./film { commentary, damage_report, first_frame, last_frame, notch }
 import ./geometry { ease }
 import ./orders { particulars }
 import ./peel { Flight }
+import ./reader
 import ./street { Street }
 import ./strip { Strip, plan_flight }
 
@@ -29,8 +30,8 @@ pub view Replay(index: Int, on.close) {
   var close_up = wide_shot.width
   var flight: Flight? = none
   var age = if @is_calm { grown_at } else { 0 }
-  var time: Time = first_frame(edition.attempts[index])
-  live attempt = edition.attempts[index]
+  var time: Time = first_frame(reader.attempts[index])
+  live attempt = reader.attempts[index]
   live growth = ease(F64(@age), F64(lands_at), F64(grown_at))
   live shot = if @is_calm { wide_shot } else { shot_at(@attempt, @time, @close_up) }
 
@@ -58,11 +59,11 @@ pub view Replay(index: Int, on.close) {
     id="replay"
     class="replay"
     style.--shown="{ease(F64(@age), 600.0, 1300.0) * 100.0}%"
-    aria-label="Replay of attempt {@attempt.number}"
+    aria-label="Replay of attempt {reader.number_of(@attempt)}"
     on.close={on.close()}
   >
     <header>
-      <h2>"Attempt {@attempt.number}"</h2>
+      <h2>"Attempt {reader.number_of(@attempt)}"</h2>
       <p>{particulars(@attempt)}</p>
       <button on.click={on.close()}><Icon name={icons.x}/>"Stick it back"</button>
     </header>

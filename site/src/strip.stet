@@ -3,7 +3,6 @@ import page
 import ./buckle { pose }
 import ./camera { wide_shot }
 import ./dragon { dot_scale }
-import ./edition
 import ./film { first_frame }
 import ./geometry { Point }
 import ./halftone { Dot, dot_radius }
@@ -16,11 +15,11 @@ pub fn plan_flight(index: Int) -> Flight? {
   (chart_scale, street_scale) = (chart.width / halftone.width, street.width / wide_shot.width)
   chart_corner = Point { x: chart.x, y: chart.y }
   street_edge = Point { x: street.x, y: street.y + street.height / 2.0 }
-  attempt = edition.attempts[index]
+  attempt = reader.attempts[index]
 
   var flight = Flight { from: [], to: [] }
   for place, spot in pose(attempt, first_frame(attempt)) {
-    radius = dot_radius(edition.rows[index].dots[place])
+    radius = dot_radius(reader.rows[index].dots[place])
     printed = reader.layout.centre(Dot { index, place }) * chart_scale
     filmed = (spot.point() - wide_shot.left_edge()) * street_scale
     flight.from.push(Blot { centre: chart_corner + printed, radius: radius * chart_scale })

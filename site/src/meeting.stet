@@ -3,6 +3,7 @@ import icons { Icon }
 import ./committee { Committee, dents, flattenings }
 import ./edition
 import ./motions { Motion, fund }
+import ./reader
 
 pub view Meeting(committee: Committee) {
   <section class="meeting">
@@ -27,7 +28,7 @@ view Ballot(committee: Committee, motion: Motion) {
       aria-describedby="effect-{motion.name} cost-{motion.name}"
       checked={committee.carried.has(motion)}
       disabled={shortfall > 0}
-      on.change={edition.toggle(motion)}
+      on.change={reader.toggle(motion)}
     />
     <b>{motion.label}</b>
     <span class="effect" id="effect-{motion.name}">{motion.effect}</span>

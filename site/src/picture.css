@@ -17,6 +17,10 @@
 
 .panel { margin: 0; padding: 0 }
 
+/* The switch's room is kept for it, so that a tick moves neither the chart nor the motions. */
+.easel { display: grid; align-items: center; min-height: 2.25rem; margin-top: 0.3rem }
+.easel p { font-size: 0.95rem; font-style: italic; line-height: 1.1; text-align: center }
+
 /* Every caption gets the same room, so that the chart doesn't jump when it's sorted. */
 figcaption { min-height: 2lh; margin: 0.45rem 0 0.2rem; color: inherit; font-size: 0.95rem }
 figcaption b { color: var(--red); font-family: var(--font-heading); text-transform: uppercase }

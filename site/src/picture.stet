@@ -1,6 +1,8 @@
-// The chart, with the tabs that sort it and its caption.
+// The chart, with the tabs that sort it, its switch and its caption.
 import widgets/tabs
 import ./chart { Chart }
+import ./edition
+import ./hindsight { Hindsight }
 import ./orders { Order }
 import ./reader
 
@@ -27,6 +29,15 @@ pub view Picture() {
       ("Artist’s impression.", "{reader.carried.map(motion => motion.label).join(". ")}.")
     } else {
       caption(reader.order)
+    }
+    if edition.sitting is not none {
+      <div class="easel">
+        if reader.carried.is_empty() {
+          <p>"Carry a motion, and our artist will redraw the day."</p>
+        } else {
+          <Hindsight on.flip={reader.flip_picture()}/>
+        }
+      </div>
     }
     <figure>
       <figcaption><b>{title}</b>" {words}"</figcaption>

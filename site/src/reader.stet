@@ -22,8 +22,10 @@ task measure_chart {
   }
 }
 
+var wants_rerun = true
+
 pub live carried: List<Motion> = edition.sitting?.carried.motions() else []
-pub live is_rerun = not @carried.is_empty()
+pub live is_rerun = @wants_rerun and not @carried.is_empty()
 
 // The picture that's shown. Its dots, quotes and replays are all read from here.
 pub live attempts = if @is_rerun and edition.sitting is some(committee) {
@@ -50,6 +52,17 @@ var bookmark: Dot? = none
 
 pub fn sort_by(chosen: Order) {
   @order = chosen
+  @pointed = none
+}
+
+pub fn toggle(motion: Motion) {
+  edition.toggle(motion)
+  @wants_rerun = true
+  @pointed = none
+}
+
+pub fn flip_picture() {
+  @wants_rerun = not @wants_rerun
   @pointed = none
 }
 

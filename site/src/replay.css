@@ -31,7 +31,15 @@ dl div { flex: auto }
 dt { color: var(--faded-ink); font-size: 0.85rem }
 dd { margin: 0; font: 700 clamp(1rem, 2vw, 1.35rem) var(--font-heading) }
 
+/* With a switch, the header keeps to the same lines for both films, so that the switch stays put. */
+header:has(.films) { display: grid; grid-template: "title close" "facts films" / 1fr auto }
+header:has(.films) h2 { grid-area: title; font-size: min(2.1rem, 5.6vw) }
+header:has(.films) > button { grid-area: close; justify-self: end }
+header:has(.films) p { grid-area: facts }
+.films { grid-area: films }
+
 @media (max-width: 44rem) {
+  header:has(.films) { grid-template-areas: "title close" "facts facts" "films films"; column-gap: 0.3rem }
   header p { flex-basis: 100%; order: 1 }
   .controls p { min-height: 2lh }
 }

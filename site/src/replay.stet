@@ -7,6 +7,7 @@ import ./camera { close_up_width, shot_at, wide_shot }
 import ./edition
 import ./film { commentary, damage_report, first_frame, last_frame, notch }
 import ./geometry { ease }
+import ./hindsight { Hindsight }
 import ./orders { particulars }
 import ./peel { Flight }
 import ./reader
@@ -31,6 +32,7 @@ pub view Replay(index: Int, on.close) {
   var flight: Flight? = none
   var age = if @is_calm { grown_at } else { 0 }
   var time: Time = first_frame(reader.attempts[index])
+  var is_playing = true
   live attempt = reader.attempts[index]
   live growth = ease(F64(@age), F64(lands_at), F64(grown_at))
   live shot = if @is_calm { wide_shot } else { shot_at(@attempt, @time, @close_up) }
@@ -55,6 +57,14 @@ pub view Replay(index: Int, on.close) {
     }
   }
 
+  // The other film starts at once, so a row that's still in flight has nowhere to land.
+  fn change_film() {
+    reader.flip_picture()
+    @age = grown_at
+    @time = first_frame(@attempt)
+    @is_playing = true
+  }
+
   <dialog.Dialog
     id="replay"
     class="replay"
@@ -65,6 +75,9 @@ pub view Replay(index: Int, on.close) {
     <header>
       <h2>"Attempt {reader.number_of(@attempt)}"</h2>
       <p>{particulars(@attempt)}</p>
+      if not reader.carried.is_empty() {
+        <div class="films"><Hindsight on.flip={change_film()}/></div>
+      }
       <button on.click={on.close()}><Icon name={icons.x}/>"Stick it back"</button>
     </header>
     <div class="frame">
@@ -76,7 +89,12 @@ pub view Replay(index: Int, on.close) {
         growth={@growth}
       />
     </div>
-    <Controls attempt={@attempt} time={edit @time} is_ready={@age >= grown_at}/>
+    <Controls
+      attempt={@attempt}
+      time={edit @time}
+      is_playing={edit @is_playing}
+      is_ready={@age >= grown_at}
+    />
     <Damage attempt={@attempt}/>
     if @age < grown_at and @flight is some(flight) {
       <Strip blots={flight.at(F64(@age) / F64(lands_at))} opacity={1.0 - ease(@growth, 0.0, 0.3)}/>
@@ -97,8 +115,7 @@ view Shield() {
   if @is_up { <div class="shield"></div> }
 }
 
-view Controls(attempt: Attempt, edit time: Time, is_ready: Bool) {
-  var is_playing = true
+view Controls(attempt: Attempt, edit time: Time, edit is_playing: Bool, is_ready: Bool) {
   live is_over = @time >= last_frame(attempt)
 
   task roll {

@@ -3,7 +3,7 @@ import test_tabs { BoundingBox, BrowserTab, css, open_tab, wait }
 import ./crew { Shouter }
 import ./day { Day }
 import ./film { first_frame }
-import ./reading { click_row, point_at_dot }
+import ./reading { click_row, open_committee, point_at_dot }
 
 with test_tabs
 
@@ -74,6 +74,19 @@ test "every shouter's words can be read in any window, with or without motion" {
       check_readable(tab, if time < shout { "Back a bit…" } else { shouter.cry })
     }
 
+    tab.press("escape")
+  }
+}
+
+test "a rerun's switch leaves room for the shouter's words, even in a short window" {
+  set_time_limit(120s)
+  tab = open_committee(["Move the vans"])
+  for (window_width, window_height) in [(360, 260), (640, 280), (844, 260), (1280, 260)] {
+    tab.resize(window_width, window_height)
+    tab.press_in(css("#chart"), "right")
+    tab.press("enter")
+    wait(3s)
+    check_readable(tab, "Back a bit…")
     tab.press("escape")
   }
 }

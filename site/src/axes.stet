@@ -18,13 +18,29 @@ pub view Axes() {
 }
 
 view Scale() {
-  <text x={margin} y="11">"TAIL"</text>
-  <text class="note" x={(margin + width) / 2.0} y="11">"the shout travels this way →"</text>
-  <text class="at-end" x={width - 6.0} y="11">"HEAD"</text>
+  lettering = reader.lettering
+  (size, top_line) = (lettering.enlarge(13.0), lettering.axis_height() / 2.0 - 2.5)
+
+  <text x={margin} y={top_line} font-size={size}>"TAIL"</text>
+  <text class="note" x={(margin + width) / 2.0} y={top_line} font-size={lettering.enlarge(14.0)}>
+    "the shout travels this way →"
+  </text>
+  <text class="at-end" x={width - 6.0} y={top_line} font-size={size}>"HEAD"</text>
   for rank in marked_ranks {
     index = reader.layout.ranking[rank]
-    <text class="reading at-end" x={margin - 5.0} y={reader.layout.starts[index].y}>
-      {reader.order.reading(reader.attempts[index])}
+    reading = reader.order.reading(reader.attempts[index])
+    <text
+      class="reading at-end"
+      x={margin - 5.0}
+      y={reader.layout.starts[index].y}
+      font-size={size}
+    >
+      if lettering.is_staggered and reading.cut(' ') is (first, some(second)) {
+        "{first} "
+        <tspan x={margin - 5.0} dy={size}>{second}</tspan>
+      } else {
+        {reading}
+      }
     </text>
   }
 }
@@ -33,10 +49,16 @@ view Scale() {
 view LineUp(block: Block, attempt: Attempt) {
   lettering = reader.lettering
   (top, bottom) = (lettering.top(), block.bottom - block.top)
+  size = lettering.enlarge(15.0)
+  spine = size + 9.0
 
   <g class="line-up" transform="translate({margin} {block.top})">
-    <rect x="-34" y={top} width="24" height={bottom - top}/>
-    <text class="shouter" transform="translate(-22 {(top + bottom) / 2.0}) rotate(-90)">
+    <rect x={-10.0 - spine} y={top} width={spine} height={bottom - top}/>
+    <text
+      class="shouter"
+      transform="translate({-10.0 - spine / 2.0} {(top + bottom) / 2.0}) rotate(-90)"
+      font-size={size}
+    >
       {reader.order.reading(attempt)}
     </text>
     for place, bib in attempt.line_up key place {

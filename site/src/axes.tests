@@ -76,3 +76,30 @@ test "on a phone, 21 heads each block's solid stripe, and a tap there finds Una 
     tab.press("escape")
   }
 }
+
+// Checks all the words round the chart that aren't bibs.
+fn check_words(tab: BrowserTab, count: Int) {
+  scale = tab.bounding_box(css("#chart")).width / 780.0
+  words = tab.bounding_boxes(css(".axes text:not(.bib)"))
+  ink = tab.bounding_boxes(css(".dots path, .bib, figcaption, .key, .story"))
+  expect words.size == count and not tab.overflows_horizontally(css("html"))
+  for i, word in words {
+    selector = ".axes > text:nth-child({i + 1}), .line-up:nth-child({i + 1}) .shouter"
+    expect numbers_at(tab, selector, "font-size")[0] * scale >= 10.0 and word.height.round() >= 11.0
+    expect word.x >= 0.0 and not words[..i].any(other => other.overlaps(word))
+    expect not ink.any(other => other.overlaps(word))
+  }
+}
+
+test "at any width, the readings and the words along the top are legible, and overlap nothing" {
+  set_time_limit(120s)
+  (order, count) =
+    each(("Gap length", 12), ("Speed", 12), ("As it happened", 12), ("Who was shouting", 5))
+  tab = open_by_shouter(360)
+  tab.tap(order)
+  for window_width in List.filled_by(12, step => 360 + step * 30) + [900, 1089, 1280] {
+    tab.resize(window_width, 740)
+    wait(100ms)
+    check_words(tab, count)
+  }
+}

@@ -9,7 +9,6 @@ import ./orders { Order, turns_of }
 
 pub const width = 780.0
 pub const margin = 54.0
-const axis_height = 22.0
 pub const column_width = 18.0
 
 // The middle of a column, measured from the row's start.
@@ -39,6 +38,8 @@ pub data Layout {
   // Where each row begins, by its attempt's index.
   starts: List<Point>,
   blocks: List<Block>,
+  // The room under the last block.
+  overhang: F64,
 }
 
 pub fn Layout.new(attempts: [Attempt], order: Order, lettering: Lettering) -> Layout {
@@ -59,10 +60,10 @@ pub fn Layout.new(attempts: [Attempt], order: Order, lettering: Lettering) -> La
   }
 
   // A shouter's rows are packed a little closer, which makes some of the room for their bibs.
-  (heading_height, pitch) = if order == :shouter {
-    (lettering.height(), 3.55)
+  (heading_height, pitch, overhang) = if order == :shouter {
+    (lettering.height(), 3.55, 0.0)
   } else {
-    (axis_height, 3.99)
+    (lettering.axis_height(), 3.99, lettering.overhang())
   }
 
   var starts = List.filled(attempts.size, Point {}), blocks = List<Block>()
@@ -74,10 +75,10 @@ pub fn Layout.new(attempts: [Attempt], order: Order, lettering: Lettering) -> La
     }
   }
 
-  Layout { ranking, starts, blocks }
+  Layout { ranking, starts, blocks, overhang }
 }
 
-pub fn Layout.height(self) -> F64 { @blocks[@blocks.size - 1].bottom }
+pub fn Layout.height(self) -> F64 { @blocks[@blocks.size - 1].bottom + @overhang }
 
 // The inquiry reads each row's own bibs. Those aren't printed, but they're the same as the ones
 // that head its shouter's block.

@@ -50,7 +50,9 @@ test "the rows are laid out from top to bottom in the order that they're ranked"
   heights = layout.ranking.map(index => layout.starts[index].y)
   for rank in 1..200 { expect heights[rank] - heights[rank - 1] > 3.5 }
   expect 0.0 < heights[0] and heights[199] < layout.height()
-  if order != :shouter { expect layout.height() == 820.0 }
+  if order != :shouter {
+    expect layout.height() == [820.0, 852.6, 875.0][Int(lettering)]
+  }
 }
 
 test "pointing at any of the 8,000 dots picks it, unless a neighbour's ink is there too" {

@@ -1,4 +1,4 @@
-// How the bibs over a shouter's block are set, in the chart's units.
+// How the bibs and the other words round the chart are set, in the chart's units.
 import ./crew { Place }
 
 // The chart shrinks to fit the window, so a narrow one needs larger type. That's too wide for one
@@ -23,6 +23,16 @@ pub fn lettering_for(scale: F64) -> Lettering {
 }
 
 fn Lettering.line_height(self) -> F64 { @size * 1.2 }
+
+// No words are set smaller than the bibs.
+pub fn Lettering.enlarge(self, usual_size: F64) -> F64 { max(usual_size, @size) }
+
+// The room over the rows for the words along the top.
+pub fn Lettering.axis_height(self) -> F64 { @line_height() + 7.0 }
+
+// Larger readings are too wide for the margin, so they take two lines. The last needs this much
+// room under the rows.
+pub fn Lettering.overhang(self) -> F64 { if @is_staggered { @size * 1.6 } else { 0.0 } }
 
 // The top of the bibs, measured from the top of their block.
 pub fn Lettering.top(self) -> F64 { @bib_y(0) - @line_height() / 2.0 }

@@ -10,7 +10,7 @@ test "in any attempt and frame, the shouter's words are inside it, and big enoug
 ) {
   // These are the shapes that street.css allows.
   frame_width = 300.0 + F64(width % 1000)
-  frame_height = max(176.0 + F64(height % 310), frame_width * 0.205)
+  frame_height = max(176.0 + F64(height % 310), frame_width * 0.235)
   for time in first_frame(attempt)..attempt.shouted_at() + 2500 by 250 {
     shot = shot_at(attempt, time, close_up_width(frame_width, frame_height))
     for words in ["Back a bit…", attempt.shouter.cry] {

@@ -9,9 +9,9 @@ pub Shot is vector
 
 pub const wide_shot = Shot { left: -580.0, width: 4640.0 }
 
-// The action reaches from the balloons over the stall to the head as it passes the front van.
-const middle_y = -40.0
-const action_height = 940.0
+// The action reaches from the balloons over the stall to the band on the far side of the road.
+const middle_y = 30.0
+const action_height = 1080.0
 
 // The point that's shown halfway down the frame's left edge.
 pub fn Shot.left_edge(self) -> Point { Point { x: @left, y: middle_y } }

@@ -55,6 +55,22 @@ test "however the window is reshaped, the top and bottom of the action are in vi
     tab.resize(window_width, rng.between(280, 1100))
     tab.type("Moment", "{time}")
     wait(500ms)
-    check_headroom(tab, ".dragon path, .crate rect, .balloon")
+    check_headroom(tab, ".dragon path, .crate rect, .balloon, .band")
+  }
+}
+
+test "from the first frame to the last, the band is clear of the bottom edge" with test_tabs {
+  set_time_limit(120s)
+  attempt = Day(1974).attempts[26]
+  (window_width, window_height) = each((360, 740), (1280, 900), (1280, 400))
+  tab = open_tab("/")
+  tab.set_frame_rate(4)
+  click_row(tab, 26)
+  tab.resize(window_width, window_height)
+  wait(3s)
+  expect tab.count(css(".band")) == 1
+  for time in first_frame(attempt)..=last_frame(attempt) by 250 {
+    tab.type("Moment", "{time}")
+    check_headroom(tab, ".band")
   }
 }

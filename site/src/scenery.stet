@@ -112,13 +112,15 @@ fn onlooker_transform(number: Int) -> Text {
 }
 
 view Band(x: Int) {
-  for i in 0..6 {
-    <g transform="translate({x + i / 2 * 115 - 115} {445 + i % 2 * 80}) rotate(90)">
-      <circle class="brass" cx="6" cy="-36" r={14 + i * 2}/>
-      <circle cx="6" cy="-36" r={4 + i}/>
-      <Person coat="#27406e" hat="white"/>
-    </g>
-  }
+  <g class="band">
+    for i in 0..6 {
+      <g transform="translate({x + i / 2 * 115 - 115} {445 + i % 2 * 80}) rotate(90)">
+        <circle class="brass" cx="6" cy="-36" r={14 + i * 2}/>
+        <circle cx="6" cy="-36" r={4 + i}/>
+        <Person coat="#27406e" hat="white"/>
+      </g>
+    }
+  </g>
 }
 
 // Facing up the screen.

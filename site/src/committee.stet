@@ -1,7 +1,7 @@
 // One year's carnival committee: what it has carried, what it can afford, and how well it has done.
 import ./attempt { Attempt, is_flattened }
 import ./crew { Bib }
-import ./motions { Choice, Motion, choice_count, fund }
+import ./motions { Choice, Motion, choice_count, fund, toggling_costs_the_price }
 import ./rerun { rerun }
 
 pub fn flattenings(attempts: [Attempt]) -> Int {
@@ -37,6 +37,16 @@ pub fn Committee.new(year: Int, real: [Attempt], dawdler: Bib) -> Committee {
 
   var fewest = flattenings(reruns(real, dawdler, Choice {}))
   for bits in 1..choice_count {
+    invariant every tried: Choice {
+      if tried.bits < bits and tried.cost(year) <= 10 {
+        fewest <= flattenings(reruns(real, dawdler, tried))
+      }
+    }
+
+    invariant any tried: Choice {
+      tried.cost(year) <= 10 and fewest == flattenings(reruns(real, dawdler, tried))
+    }
+
     choice = Choice { bits: u8(bits) }
     if choice.cost(year) <= fund {
       fewest = min(fewest, flattenings(reruns(real, dawdler, choice)))
@@ -58,6 +68,8 @@ pub fn Committee.money_left(self) -> Int {
 pub fn Committee.shortfall(self, motion: Motion) -> Int {
   claim result == max(@carried.toggled(motion).cost(@year) - 10, 0)
 
+  proof toggling_costs_the_price(@carried, motion, @year)
+
   if @carried.has(motion) { 0 } else { max(@price(motion) - @money_left(), 0) }
 }
 
@@ -69,6 +81,8 @@ pub fn Committee.toggle(edit self, motion: Motion) {
 
   // The money always comes back in full.
   claim if (old @carried).has(motion) { @money_left() == (old @money_left()) + @price(motion) }
+
+  proof toggling_costs_the_price(@carried, motion, @year)
 
   if @shortfall(motion) == 0 { @carried = @carried.toggled(motion) }
 }

@@ -32,7 +32,9 @@ pub fn Lettering.axis_height(self) -> F64 { @line_height() + 7.0 }
 
 // Larger readings are too wide for the margin, so they take two lines. The last needs this much
 // room under the rows.
-pub fn Lettering.overhang(self) -> F64 { if @is_staggered { @size * 1.6 } else { 0.0 } }
+pub fn Lettering.overhang(self) -> F64 {
+  if @is_staggered { @size * 1.6 } else { 0.0 }
+}
 
 // The top of the bibs, measured from the top of their block.
 pub fn Lettering.top(self) -> F64 { @bib_y(0) - @line_height() / 2.0 }

@@ -15,11 +15,12 @@ pub table Motion | label: Str             | effect: Str                   | pric
 pub fn Motion.price(self, year: Int) -> Int {
   claim 2 <= result <= 6
 
-  Motion.all[(Int(self) + year - 1974).floor_mod(Motion.all.size)].price_in_1974
+  count = Motion.all.size
+  Motion.all[(Int(self) + year % count - 1974).floor_mod(count)].price_in_1974
 }
 
 pub proof fn prices_move_up(motion: Motion, year: Int) {
-  require 1974 <= year < 1_000_000
+  require year < Int.max_value()
   claim motion.price(1974) == motion.price_in_1974
   claim motion.price(year + 1) == (Motion.all.get(Int(motion) + 1) else :front).price(year)
 }
@@ -44,4 +45,9 @@ pub fn Choice.motions(self) -> List<Motion> { Motion.all.filter(motion => @has(m
 
 pub fn Choice.cost(self, year: Int) -> Int {
   Motion.all.sum(motion => if @has(motion) { motion.price(year) } else { 0 })
+}
+
+pub proof fn toggling_costs_the_price(choice: Choice, motion: Motion, year: Int) {
+  claim choice.toggled(motion).cost(year) - choice.cost(year)
+    == if choice.has(motion) { -motion.price(year) } else { motion.price(year) }
 }

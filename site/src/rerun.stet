@@ -10,6 +10,8 @@ const extra_gap = 2 * metre
 const longest_gap = 36 * metre
 
 pub fn rerun(real: Attempt, dawdler: Bib, carried: Choice) -> Attempt {
+  require real.line_up.has(dawdler)
+  claim never panics
   claim result.number == real.number and result.shouter == real.shouter
   claim result.speed
     == if carried.has(:speed_limit) and real.speed > 900 { 900 } else { real.speed }
@@ -84,10 +86,24 @@ pub proof fn rerun_does_no_harm(day: Day, index: Int, dawdler: Bib, carried: Cho
   spec attempt = rerun(day.attempts[index], dawdler, carried)
   claim is_whole_crew(attempt.line_up)
   claim every delay in attempt.delays { delay >= reaction_time }
+
+  real = day.attempts[index]
+  dawdler_place = real.place_of(dawdler)
+  prove every was in 0..crew_size { attempt.line_up.has(real.line_up[was]) } by {
+    now = if not carried.has(:front) or was < dawdler_place {
+      was
+    } else if was > dawdler_place {
+      was - 1
+    } else {
+      crew_size - 1
+    }
+
+    prove attempt.line_up[now] == real.line_up[was]
+  }
 }
 
 // The chart prints one line of bibs for all of a shouter's reruns, too.
 pub proof fn reruns_share_a_line_up(a: Attempt, b: Attempt, dawdler: Bib, carried: Choice) {
-  require a.line_up == b.line_up
+  require a.line_up == b.line_up and a.line_up.has(dawdler)
   claim rerun(a, dawdler, carried).line_up == rerun(b, dawdler, carried).line_up
 }

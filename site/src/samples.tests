@@ -37,7 +37,10 @@ pub fn choice_of(motions: [Motion]) -> Choice {
 
 pub fn affordable_choices(year: Int) -> List<Choice> {
   var choices: List<Choice> = [Choice {}]
-  for motion in Motion.all { choices.append(choices.map(choice => choice.toggled(motion))) }
+  for motion in Motion.all {
+    choices.append(choices.map(choice => choice.toggled(motion)))
+  }
+
   choices.filter(choice => choice.cost(year) <= 10)
 }
 

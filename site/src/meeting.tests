@@ -91,3 +91,8 @@ test "at 1280 by 900, the motions, the minutes and the whole chart can be in vie
     expect boxes.size == 3 and boxes.all(a => boxes.all(b => a.y + a.height - b.y <= 900.0))
   }
 }
+
+test "clicking about at random in a rerun breaks nothing" {
+  set_time_limit(120s)
+  open_committee(["Dawdler to the front"]).run_random_steps(40)
+}

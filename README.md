@@ -63,12 +63,15 @@ The minutes give the money left, and the rerun's flattenings and dents against t
 whichever picture is shown. You have a rosette while no affordable choice would flatten fewer. Next
 year's paper starts on its real day, with no committee, and then a fresh £10.
 
+At a desk, the committee takes the story's column beside the chart, and the story moves to the foot of
+the page. In a narrower window, it comes after “Stop press”.
+
 ## The rules, and how they're checked
 
 The proofs are about the numbers that the page is given. That it draws them is only tested, by
 reading its SVG back. For any attempt, working out a quote, the dragon's shape, the upset crates, the
-commentary and the damage is proved never to panic. For dealing a day, laying out the chart, the
-camera and the views, that's only tested.
+commentary and the damage is proved never to panic. For dealing a day, the committee's sums, laying
+out the chart, the camera and the views, that's only tested.
 
 **The dragon never comes apart.**
 
@@ -87,12 +90,12 @@ camera and the views, that's only tested.
   and on generated attempts. So does the flame, given those 55 ms.
 
 **A touch isn't a dent.** The rear van is “Dented” once the 2 m tail is down to 90 cm. Otherwise it's
-“Tickled” if the tail ends with less than 2 m of room, and else “Spared”, which no day's gaps allow.
-The story counts only the dents.
+“Tickled” if the tail ends with less than 2 m of room, and else “Spared”, which no real day's gaps
+allow. The story and the minutes count only the dents.
 
 - *Proved:* the report says “Spared” just when the replay's tail ends at its full length, “Dented”
   just when the van stopped it, and “Tickled” in between.
-- *Only tested:* that the full length is 2 m, and that 1974 spares none.
+- *Only tested:* that the full length is 2 m, and that the real 1974 spares none.
 
 **Dots, quotes and replays come from the same attempt.** All three are worked out from one `Attempt`.
 
@@ -124,13 +127,34 @@ The story counts only the dents.
 - *Only tested:* that the first deal passes, as it has in every year tried, that a solid dot is drawn
   with a radius of at least 4.5, and that each line of bibs is printed over its own rows.
 
+**The committee never overspends, and the rosette is fair.**
+
+- *Proved,* for any year and any run of ticks: the carried motions cost £10 at most. A tick is refused
+  just when it would overspend, and the shortfall is by how much. Unticking gives back the whole
+  price. The prices move up a line each year. You have the rosette just when no affordable choice
+  flattens fewer.
+- *Only tested:* 1974's prices, counting the flattenings and dents, and that the committee sits just
+  when the dawdler is named, with that year's day and dawdler.
+
+**A rerun differs from its real attempt only as the carried motions say.**
+
+- *Proved:* every figure of a rerun is as the table of motions has it, and the rest are the real
+  attempt's. It's worked out from the real day and the motions that are carried now, so earlier ticks
+  and their order can't matter. It has every bib once, nobody in it reacts in under 55 ms, and
+  attempts that shared a line-up still do. So all that's proved above of any attempt holds for a
+  rerun: its dragon stays whole and parks, flame and all, and its dots, quotes and replay agree.
+- *Only tested:* that the chart, the quotes and the replay follow the picture that's shown, and the
+  news doesn't. So are the switch, and that the motions, the minutes and the chart fit in 1280 by 900.
+
 **The bibs can be read** in any window from 360 pixels wide, with all forty columns in view. Their
 type is at least 10 pixels, and none overlaps a bib or a dot. On a narrow chart they take turns
-between two lines, each with a leader down to its column, and the chart grows taller. The readings
-and the words along the top get the same 10 pixels, and overlap nothing.
+between two lines, each with a leader down to its column, and the chart grows taller. The readings,
+the shouters' names and the words along the top get the same 10 pixels, and overlap nothing. On a
+narrow chart, a reading takes two lines.
 
 - *Proved:* the size that's chosen comes to 10 pixels or more, on any chart from 312 pixels wide.
 - *Only tested,* at 32 widths: that they're drawn at that size, over their columns, with no overlaps.
+  The other words are tried at 15 widths, in each order.
 
 **An alibi clears the accused.** It's the lowest-numbered attempt in which at least three streaks
 start and the accused isn't flattened, however the rows are sorted. If there's none, it's attempt 1.
@@ -155,6 +179,8 @@ opens at its top.
 
 **The replay's bottom edge never cuts through the band.**
 
+- *Only tested:* all through attempt 27 in three windows, and through attempt 48 in random ones.
+
 **Sorting loses nothing.**
 
 - *Proved:* each order ranks every attempt once, in rising order of its measure, and ties stay as
@@ -171,9 +197,10 @@ of many sizes.
 | | |
 |-|-|
 | The rules, with no vars or views | `attempt`, `day`, `conditions`, `crew`, `inquiry`, `stripes`, `buckle`, `skeleton`, `stall`, `quotes`, `orders` |
+| The committee's rules, likewise | `motions`, `rerun`, `committee` |
 | Layout and timing, likewise | `halftone`, `lettering`, `film`, `camera`, `balloon`, `peel`, `geometry` |
 | The state | `edition`, `reader` |
-| The front page | `app`, `columns`, `picture`, `chart`, `axes`, `interview`, `portrait`, `coupon` |
+| The front page | `app`, `columns`, `picture`, `chart`, `axes`, `interview`, `portrait`, `coupon`, `meeting`, `hindsight` |
 | The replay | `replay`, `strip`, `street`, `dragon`, `scenery`, `greengrocer` |
 
 It uses Stet's look, icons, tabs, dialog, combobox and floating panel. These parts were left:
@@ -183,4 +210,6 @@ It uses Stet's look, icons, tabs, dialog, combobox and floating panel. These par
   browser's own pinch zoom works.
 - extra/sortable is for ordering by hand, and extra/data_table for cells of text. These rows are 4
   pixels tall.
+- The switch is two buttons, since tabs need a panel of their own, and the chart is already the
+  orders' panel.
 - Shortcuts are for the whole page, and the chart's keys apply only while it has the focus.

@@ -177,7 +177,8 @@ opens at its top.
 - *Proved:* the film runs for at least a second and a half after the shout.
 - *Only tested:* that the words are whole and legible, on generated attempts and in random windows.
 
-**The replay's bottom edge never cuts through the band.**
+**The replay's bottom edge never cuts through the band.** A window that's too short for the whole
+picture still has to be scrolled.
 
 - *Only tested:* all through attempt 27 in three windows, and through attempt 48 in random ones.
 

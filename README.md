@@ -7,7 +7,7 @@ the fatter the dot, the harder they were squashed.
 - **Point at a dot** for that carrier's quote, or tap it, or use the arrow keys on the chart.
 - **Click a row,** or press Enter, and it peels off the page and replays from above. You can pause
   it and wind it back. On a touch screen, the quote has a button for this.
-- **Sort the rows** by gap length, speed or who was shouting.
+- **Sort the rows** by gap length, speed or who was shouting, or put them back in “Running order”.
 - **Name the dawdler** who always passes “Stop!” on late, by their bib or the start of either name.
   “16. Pam Entwistle”, “Pam Entwistle, bib 16” and “bib 16” work too, if number and name agree.
   A wrong name gets a printed apology. The right one gets you next year's paper, and a new puzzle.
@@ -36,6 +36,21 @@ and sets the pace, which gives the other pictures their shapes.
 
 Not every replay reaches the fruit. Only carriers upset crates, so the head may hang over one that
 stays up.
+
+## Last year's dawdler
+
+From 1975, the story names last year's dawdler, who has promised the Vicar to do better. For that one
+year, they take exactly 1.5 seconds in every attempt that the Vicar isn't shouting. To the quotes, the
+coupon and the committee they're an ordinary latecomer. If they're this year's dawdler too, the story
+still names them, and the day is left as it was dealt.
+
+Nothing else about the day changes, unless the relapse would spoil the puzzle:
+
+- Standing one or two places tailward of the dawdler, they can bury the edge of the dawdler's stripe.
+  In just that shouter's line-up, they then change places with the nearest carrier toward the tail
+  whose place leaves it showing. The delays stay with the places. This first happens in 1984.
+- If they happened to be late in all forty of the Vicar's attempts too, there would be two dawdlers.
+  So they'd be prompt in the first of those. No year is known to need this.
 
 ## How the committee works
 
@@ -157,7 +172,8 @@ narrow chart, a reading takes two lines.
   The other words are tried at 15 widths, in each order.
 
 **An alibi clears the accused.** It's the lowest-numbered attempt in which at least three streaks
-start and the accused isn't flattened, however the rows are sorted. If there's none, it's attempt 1.
+start and the accused isn't flattened, however the rows are sorted. If there's none, it's the first in
+which they weren't late, which is attempt 1 for everybody but last year's dawdler.
 
 - *Proved,* for any year: anybody who's wrongly accused has an alibi, and wasn't late in it. It's the
   first row that qualifies, or else attempt 1.

@@ -94,7 +94,7 @@ fn check_words(tab: BrowserTab, count: Int) {
 test "at any width, the readings and the words along the top are legible, and overlap nothing" {
   set_time_limit(120s)
   (order, count) =
-    each(("Gap length", 12), ("Speed", 12), ("As it happened", 12), ("Who was shouting", 5))
+    each(("Gap length", 12), ("Speed", 12), ("Running order", 12), ("Who was shouting", 5))
   tab = open_by_shouter(360)
   tab.tap(order)
   for window_width in List.filled_by(12, step => 360 + step * 30) + [900, 1089, 1280] {

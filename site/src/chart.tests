@@ -35,7 +35,7 @@ test "the rows sort by speed, and go back as they happened" {
   speeds = sorted_attempts(tab, "Speed").map(attempt => attempt.speed)
   expect speeds == speeds.sorted()
   expect tab.texts(css(".reading"))[0] == "0.{speeds[0] / 10} m/s"
-  expect sorted_attempts(tab, "As it happened") == Day(1974).attempts
+  expect sorted_attempts(tab, "Running order") == Day(1974).attempts
   expect tab.texts(css(".reading"))[..3] == ["No. 1", "No. 25", "No. 50"]
 }
 

@@ -111,7 +111,7 @@ test "Len can be accused by the name that the quotes give him" {
 test "Pam's alibi is attempt 7, however the rows are sorted" {
   set_time_limit(120s)
   tab = open_tab("/")
-  tab.click(each("As it happened", "Gap length", "Speed", "Who was shouting"))
+  tab.click(each("Running order", "Gap length", "Speed", "Who was shouting"))
   send_coupon(tab, "16")
   expect tab.has_text(css(".verdict"), "starts a streak in 29 of the 200 rows.")
   tab.click("Watch Pam’s alibi")

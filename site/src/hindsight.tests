@@ -132,3 +132,17 @@ test "on a phone, taps alone win the rosette and work both switches" {
   tab.tap("Stick it back")
   expect chosen(tab) == ["As it might have been"]
 }
+
+test "the first order is “Running order” over either picture, and the four labels fit a phone" {
+  tab = open_committee(["Speed limit"])
+  tab.resize(360, 740)
+  for picture in ["As it was", "As it might have been"] {
+    tab.click(picture)
+    expect tab.texts(css("[role='tab']"))
+      == ["Running order", "Gap length", "Speed", "Who was shouting"]
+    expect tab.texts(css("[role='tab'][aria-selected='true']")) == ["Running order"]
+    expect not tab.overflows_horizontally(css("html, .orders, [role='tab']"))
+    boxes = tab.bounding_boxes(css("[role='tab']"))
+    expect boxes.all(box => box.y == boxes[0].y and 0.0 <= box.x <= 360.0 - box.width)
+  }
+}

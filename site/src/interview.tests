@@ -11,7 +11,7 @@ test "a carrier is called flattened just when they're counted as flattened" {
 test "pointing at a dot quotes its carrier, however the rows are sorted" {
   set_time_limit(120s)
   tab = open_tab("/")
-  tab.click(each("As it happened", "Gap length", "Speed", "Who was shouting"))
+  tab.click(each("Running order", "Gap length", "Speed", "Who was shouting"))
   for (index, place) in [(0, 0), (30, 1), (77, 21), (199, 39)] {
     attempt = Day(1974).attempts[index]
     bib = attempt.line_up[place]

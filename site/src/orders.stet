@@ -3,7 +3,7 @@ import ./attempt { Attempt, Gap, Speed, metre }
 import ./crew { Shouter }
 
 pub table Order | label: Str {
-  time          | "As it happened"
+  time          | "Running order"
   gap           | "Gap length"
   speed         | "Speed"
   shouter       | "Who was shouting"

@@ -62,6 +62,16 @@ pub fn Attempt.place_of(self, bib: Bib) -> Place {
 
 pub fn Attempt.is_late(self, place: Place) -> Bool { @delays[place] >= shortest_late }
 
+pub fn Attempt.has_latecomer(self, bib: Bib) -> Bool {
+  claim result == any place in 0..crew_size { @line_up[place] == bib and @is_late(place) }
+
+  for place, wearer in @line_up {
+    if wearer == bib and @is_late(place) { return true }
+  }
+
+  false
+}
+
 // Only the band holds a prompt carrier up for this long.
 pub fn Attempt.is_deafened(self, place: Place) -> Bool { 180 <= @delays[place] <= longest_prompt }
 

@@ -78,7 +78,7 @@ view Correction(bib: Bib) {
     "{name_of(bib)}, now marked in red, starts a streak in {streaks_of(edition.rows, bib)} of the {edition.rows.size} rows. "
     "The Bugle apologises, and has sent round some fruit."
   </p>
-  <Button on.press={reader.replay(alibi(edition.rows, bib))}>
+  <Button on.press={reader.replay(alibi(edition.attempts, bib))}>
     "Watch {first_name_of(bib)}’s alibi"
   </Button>
   if reader.order != :shouter { <p><em>"A source suggests asking who was shouting."</em></p> }

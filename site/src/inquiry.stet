@@ -40,17 +40,22 @@ fn Row.is_alibi_for(self, bib: Bib) -> Bool {
   @streak_count() >= 3 and @bibs.find(bib) is some(place) and not is_flattened(@dots[place])
 }
 
-// The index of the attempt that's shown to clear this carrier. Failing a better one, it's the
-// first, in which only the dawdler is late.
-pub fn alibi(rows: [Row], bib: Bib) -> Int {
+// The index of the attempt that's shown to clear this carrier. Failing a better one, it's the first
+// in which they were prompt. That goes by the delays, since at the tail the dots can't tell.
+pub fn alibi(attempts: [Attempt], bib: Bib) -> Int {
+  require any attempt in attempts { not attempt.has_latecomer(bib) }
   claim never panics
-  claim if any row in rows { row.is_alibi_for(bib) } {
-    rows[result].is_alibi_for(bib) and every row in rows[..result] { not row.is_alibi_for(bib) }
+  claim if any attempt in attempts { row_of(attempt).is_alibi_for(bib) } {
+    row_of(attempts[result]).is_alibi_for(bib)
+      and every attempt in attempts[..result] { not row_of(attempt).is_alibi_for(bib) }
   } else {
-    result == 0
+    not attempts[result].has_latecomer(bib)
+      and every attempt in attempts[..result] { attempt.has_latecomer(bib) }
   }
 
-  rows.find_where(row => row.is_alibi_for(bib)) else 0
+  attempts.find_where(attempt => row_of(attempt).is_alibi_for(bib))
+    else attempts.find_where(attempt => not attempt.has_latecomer(bib))
+    else panic("only the dawdler is always late")
 }
 
 // Away from the very tail, a streak starts at every late carrier and nowhere else.
@@ -80,7 +85,7 @@ pub proof fn chart_exposes_dawdler(day: Day, rows: [Row], bib: Bib) {
 pub proof fn alibi_clears(day: Day, bib: Bib) {
   require not day.is_dawdler(bib)
 
-  spec index = alibi(day.attempts.map(row_of), bib)
+  spec index = alibi(day.attempts, bib)
   claim 0 <= index < day.attempts.size
   claim every place, wearer in day.attempts[index].line_up {
     if wearer == bib { not day.attempts[index].is_late(place) }

@@ -26,19 +26,24 @@ test "a carrier is only counted in the rows where they start a streak" {
 
 // In attempt 7 Len is late and Gita is flattened. Cyril is flattened in 7, 8 and 18.
 test "an alibi passes over the rows in which the accused is late or flattened" {
-  rows = Day(1974).attempts.map(row_of)
+  attempts = Day(1974).attempts
   (bib, number) = each((16, 7), (38, 8), (7, 8), (3, 23))
-  expect rows[alibi(rows, bib)].number == number
+  expect attempts[alibi(attempts, bib)].number == number
 }
 
-fn row_with_latecomers(places: [Int]) -> Row {
+fn with_latecomers(places: [Int]) -> Attempt {
   var attempt = tidy()
   for place in places { attempt.delays[place] = 1500 }
-  row_of(attempt)
+  attempt
 }
 
 // The tail starts no streak, so only the last row has three. Bib 12 is piled on in it.
 test "with no row of three streaks that leaves them standing, the alibi is the first" {
-  rows = [row_of(late_at(10)), row_with_latecomers([0, 10, 20]), row_with_latecomers([10, 20, 30])]
-  expect alibi(rows, 8) == 2 and alibi(rows[..2], 8) == 0 and alibi(rows, 12) == 0
+  attempts = [late_at(10), with_latecomers([0, 10, 20]), with_latecomers([10, 20, 30])]
+  expect alibi(attempts, 8) == 2 and alibi(attempts[..2], 8) == 0 and alibi(attempts, 12) == 0
+}
+
+test "an alibi that falls back passes over the accused's own lateness, even at the tail" {
+  expect alibi([late_at(11), late_at(10), tidy()], 12) == 1
+  expect alibi([late_at(0), cramped(), tidy()], 1) == 1
 }

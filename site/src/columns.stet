@@ -1,6 +1,7 @@
 // The rest of the front page: the story, the key to the picture and the small ads.
 import ./attempt { centimetre }
 import ./committee
+import ./crew { name_of }
 import ./edition
 import ./halftone { dot_radius }
 import ./reader
@@ -26,6 +27,9 @@ pub view Story() {
       <b>"{@dents} times"</b>
       ", and is now an omelette van."
     </p>
+    if edition.last_years_dawdler is some(bib) {
+      <p>"Last year’s dawdler, {name_of(bib)}, has promised the Vicar to do better."</p>
+    }
     <h3>"Pulp"</h3>
     <p>
       "The greengrocer, asked why he kept restocking, said that each time he had thought they must surely have the hang of it."

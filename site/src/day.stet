@@ -1,10 +1,11 @@
-// A whole day of attempts, made from a seed. One carrier, the dawdler, is late in all of them.
+// A whole day of attempts, seeded by its year. One carrier, the dawdler, is late in all of them.
 import random { Rng }
 import ./attempt { Attempt, Delay, reaction_time, shortest_late }
 import ./conditions { Conditions }
 import ./crew { Bib, Place, Shouter, crew_size, in_bib_order, is_whole_crew }
 import ./stripes { starts_stripe_in_every_block, suspects }
 
+pub const first_year = 1974
 pub const attempt_count = 200
 const most_deals = 10
 
@@ -12,7 +13,11 @@ const most_deals = 10
 const shortest_dawdle = 1300
 
 // The dawdler is private, so the rest of the page has to find them from the dots, as a reader does.
-pub type Day { pub readonly attempts: List<Attempt>, dawdler: Bib }
+pub type Day {
+  pub readonly attempts: List<Attempt>,
+  dawdler: Bib,
+  pub readonly last_years_dawdler: Bib? = none,
+}
   claim @attempts.size == attempt_count
   claim every index, attempt in @attempts { attempt.number == index + 1 }
   claim every attempt in @attempts { is_whole_crew(attempt.line_up) }
@@ -45,8 +50,22 @@ spec fn is_alone_late(attempt: Attempt, bib: Bib) -> Bool {
   }
 }
 
-pub fn Day.new(seed: Int) -> Day {
+pub fn Day.new(year: Int) -> Day {
   // The caption's question has one answer, and it's the right one.
+  claim every bib: Bib {
+    starts_stripe_in_every_block(result.attempts, bib) == result.is_dawdler(bib)
+  }
+
+  claim (result.last_years_dawdler is none) == (year <= 1974)
+
+  dealt = fair_deal(year)
+  if year <= first_year { return dealt }
+  Day { ..dealt, last_years_dawdler: fair_deal(year - 1).dawdler }
+}
+
+// This settles who the dawdler is, with no regard to any other year.
+fn fair_deal(seed: Int) -> Day {
+  claim result.last_years_dawdler is none
   claim every bib: Bib {
     starts_stripe_in_every_block(result.attempts, bib) == result.is_dawdler(bib)
   }

@@ -34,3 +34,15 @@ test "in any year, the first deal is already a fair puzzle" (year: Int) {
   var rng = random.new(year)
   expect Day(year).attempts == deal(edit rng).attempts
 }
+
+// These were the dawdlers before anybody relapsed.
+test "each year keeps its dawdler, who is next year's last year's dawdler" {
+  dawdlers: List<Bib> = [
+    21, 10, 38, 21, 12, 14, 9, 34, 27, 8, 10, 32, 37, 26, 10, 21, 30, 16, 33, 12, 24, 13, 29, 16, 5,
+    38, 39, 21, 17, 5,
+  ]
+  for i, dawdler in dawdlers {
+    day = Day(1974 + i)
+    expect day.dawdler == dawdler and day.last_years_dawdler == dawdlers.get(i - 1)
+  }
+}

@@ -1,14 +1,16 @@
 // The day that the paper is reporting, and how its inquiry and its committee stand.
 import ./committee { Committee }
 import ./crew { Bib }
-import ./day { Day }
+import ./day { Day, first_year }
 import ./inquiry { row_of, streaks_of }
 import ./motions { Motion }
 
 // The year seeds the day, so everybody who opens the page has the same puzzle.
-pub var year = 1974
+pub var year = first_year
 
-pub live attempts = Day(@year).attempts
+live day = Day(@year)
+pub live attempts = @day.attempts
+pub live last_years_dawdler = @day.last_years_dawdler
 pub live rows = @attempts.map(row_of)
 
 // Whom the reader has named so far, oldest first.

@@ -131,3 +131,16 @@ test "the two years differ in the row that those tests look at" {
   expect first.gap != second.gap and first_frame(first) != first_frame(second)
   expect Set.of(knocks(first).keys()) != Set.of(knocks(second).keys())
 }
+
+test "from 1975, the story names the dawdler whom last year's coupon accepted" {
+  set_time_limit(120s)
+  tab = open_tab("/")
+  expect not tab.texts(css(".story"))[0].lower_ascii().contains("last year")
+  for name in ["Una Doyle", "Jan Kowalski", "Len Gudgeon"] {
+    send_coupon(tab, name)
+    expect tab.texts(css("h1")) == ["It was {name}"]
+    tab.click("Read next year’s paper")
+    expect tab.texts(css(".story p")).filter(words => words.contains("Last year"))
+      == ["Last year’s dawdler, {name}, has promised the Vicar to do better."]
+  }
+}

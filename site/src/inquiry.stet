@@ -81,6 +81,16 @@ pub proof fn chart_exposes_dawdler(day: Day, rows: [Row], bib: Bib) {
   }
 }
 
+// The carrier whom the story calls last year's dawdler is the one whom last year's coupon accepts.
+pub proof fn story_names_last_years_answer(year: Int, bib: Bib) {
+  require year >= 1975
+
+  spec rows = Day(year - 1).attempts.map(row_of)
+  claim (Day(year).last_years_dawdler == bib) == (streaks_of(rows, bib) == rows.size)
+
+  chart_exposes_dawdler(Day(year - 1), rows, bib)
+}
+
 // Anybody who's wrongly accused has an alibi to watch, and really is prompt in that attempt.
 pub proof fn alibi_clears(day: Day, bib: Bib) {
   require not day.is_dawdler(bib)

@@ -48,7 +48,7 @@ Nothing else about the day changes, unless the relapse would spoil the puzzle:
 
 - Standing one or two places tailward of the dawdler, they can bury the edge of the dawdler's stripe.
   In just that shouter's line-up, they then change places with the nearest carrier toward the tail
-  whose place leaves it showing. The delays stay with the places. This first happens in 1984.
+  whose place leaves it showing. The delays stay with the places. This first happens in 1982.
 - If they happened to be late in all forty of the Vicar's attempts too, there would be two dawdlers.
   So they'd be prompt in the first of those. No year is known to need this.
 

@@ -3,6 +3,7 @@ import random { Rng }
 import ./attempt { Attempt, Delay, reaction_time, shortest_late }
 import ./conditions { Conditions }
 import ./crew { Bib, Place, Shouter, crew_size, in_bib_order, is_whole_crew }
+import ./relapse { relapse }
 import ./stripes { starts_stripe_in_every_block, suspects }
 
 pub const first_year = 1974
@@ -32,8 +33,18 @@ pub type Day {
     every b in @attempts { a.shouter != b.shouter or a.line_up == b.line_up }
   }
   claim every attempt in @attempts { dawdles_in(attempt, @dawdler) }
-  // Everybody else pays attention the first time, so nobody else is always late.
-  claim is_alone_late(@attempts[0], @dawdler)
+  // Last year's dawdler is late whenever the Vicar isn't shouting.
+  claim if @last_years_dawdler is some(bib) {
+    every attempt in @attempts { attempt.shouter == :vicar or attempt.has_latecomer(bib) }
+  }
+  // Everybody else pays attention the first time.
+  claim every bib: Bib {
+    if @attempts[0].has_latecomer(bib) { bib == @dawdler or bib == @last_years_dawdler }
+  }
+  // Nobody but the dawdler is always late.
+  claim every bib: Bib {
+    bib == @dawdler or any attempt in @attempts { not attempt.has_latecomer(bib) }
+  }
 
 pub spec fn Day.is_dawdler(self, bib: Bib) -> Bool { bib == @dawdler }
 
@@ -41,12 +52,6 @@ pub spec fn Day.is_dawdler(self, bib: Bib) -> Bool { bib == @dawdler }
 spec fn dawdles_in(attempt: Attempt, bib: Bib) -> Bool {
   any place in 1..crew_size {
     attempt.line_up[place] == bib and attempt.delays[place] >= shortest_dawdle
-  }
-}
-
-spec fn is_alone_late(attempt: Attempt, bib: Bib) -> Bool {
-  every place in 0..crew_size {
-    if attempt.is_late(place) { attempt.line_up[place] == bib }
   }
 }
 
@@ -58,9 +63,20 @@ pub fn Day.new(year: Int) -> Day {
 
   claim (result.last_years_dawdler is none) == (year <= 1974)
 
+  // Nobody relapses in the first year, and a dawdler of two years running has nothing to add.
+  claim result.dawdler == fair_deal(year).dawdler
+  claim if year <= 1974 or result.last_years_dawdler == result.dawdler {
+    result.attempts == fair_deal(year).attempts
+  }
+
   dealt = fair_deal(year)
   if year <= first_year { return dealt }
-  Day { ..dealt, last_years_dawdler: fair_deal(year - 1).dawdler }
+  last_years_dawdler = fair_deal(year - 1).dawdler
+  if last_years_dawdler == dealt.dawdler { return Day { ..dealt, last_years_dawdler } }
+
+  attempts = relapse(dealt.attempts, last_years_dawdler, dealt.dawdler)
+  if suspects(attempts) != [dealt.dawdler] { panic("a relapse leaves the puzzle fair") }
+  Day { attempts, dawdler: dealt.dawdler, last_years_dawdler }
 }
 
 // This settles who the dawdler is, with no regard to any other year.

@@ -14,9 +14,10 @@ fn times_late(day: Day, bib: Bib) -> Int {
 
 test "only the dawdler is always late, though others often are" {
   day = Day(each(1, 2, 2027))
-  counts = List.filled_by(40, i => times_late(day, i + 1)).sorted()
+  others = in_bib_order().filter(bib => bib != day.dawdler and bib != day.last_years_dawdler)
   expect times_late(day, day.dawdler) == 200
-  expect 15 <= counts[38] <= 100
+  expect 15 <= (others.map(bib => times_late(day, bib)).max() else 0) <= 100
+  if day.last_years_dawdler is some(bib) { expect 160 <= times_late(day, bib) < 200 }
 }
 
 test "the dawdler stands somewhere else for each shouter" {
@@ -32,7 +33,7 @@ test "a seed always gives the same day, and another seed gives another" {
 // Dealing again mustn't cover up a change that makes the stripes unreliable.
 test "in any year, the first deal is already a fair puzzle" (year: Int) {
   var rng = random.new(year)
-  expect Day(year).attempts == deal(edit rng).attempts
+  expect fair_deal(year).attempts == deal(edit rng).attempts
 }
 
 // These were the dawdlers before anybody relapsed.
@@ -45,4 +46,58 @@ test "each year keeps its dawdler, who is next year's last year's dawdler" {
     day = Day(1974 + i)
     expect day.dawdler == dawdler and day.last_years_dawdler == dawdlers.get(i - 1)
   }
+}
+
+// The ticket's words, with no care for the puzzle.
+fn plain_relapse(year: Int) -> List<Attempt> {
+  var attempts = fair_deal(year).attempts
+  relapser = Day(year - 1).dawdler
+  if relapser == fair_deal(year).dawdler { return attempts }
+  for edit attempt in attempts {
+    if attempt.shouter != :vicar { attempt.delays[attempt.place_of(relapser)] = 1500 }
+  }
+
+  attempts
+}
+
+// Returns how many of the day's line-ups had to change.
+fn check_relapse(year: Int) -> Int {
+  (day, dealt, plain) = (Day(year), fair_deal(year), plain_relapse(year))
+  relapser = Day(year - 1).dawdler
+  expect day.dawdler == dealt.dawdler and day.last_years_dawdler == relapser
+  expect suspects(day.attempts) == [day.dawdler]
+
+  var changed = Set<Shouter>()
+  for index, attempt in day.attempts {
+    if attempt == plain[index] { continue }
+    _ = changed.add(attempt.shouter)
+    var wanted = copy dealt.attempts[index]
+    (from, to) = (wanted.place_of(relapser), attempt.place_of(relapser))
+    (wanted.line_up[from], wanted.line_up[to]) = (wanted.line_up[to], relapser)
+    wanted.delays[to] = 1500
+    expect attempt == wanted and attempt.shouter != :vicar and to < from
+  }
+
+  // Putting any one line-up back would lose the dawdler's stripe.
+  for shouter in changed {
+    others = day.attempts.filter(attempt => attempt.shouter != shouter)
+    expect suspects(others + plain.filter(attempt => attempt.shouter == shouter)).is_empty()
+  }
+
+  changed.size
+}
+
+test "a day differs from its deal only by the relapse, and by line-ups that would hide the dawdler" {
+  set_time_limit(120s)
+  expect List.filled_by(30, i => 1975 + i).filter(year => check_relapse(year) > 0)
+    == [1982, 1986, 1999, 2001]
+  for year in 2005..2200 { _ = check_relapse(year) }
+}
+
+test "so does a day in the far future" (years_on: u32) { _ = check_relapse(1975 + Int(years_on)) }
+
+test "nobody relapses in 1974, or in 2076, when Owen Pugh is the dawdler again" {
+  (year, last_years) = each((1974, none), (2076, some(15)))
+  expect Day(year).attempts == fair_deal(year).attempts
+  expect Day(year).last_years_dawdler == last_years
 }

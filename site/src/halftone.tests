@@ -1,4 +1,4 @@
-import ./samples { tidy }
+import ./samples { dawdler_of, tidy }
 
 test "a harder squash makes a fatter dot" (squash: u16, extra: u16) {
   expect dot_radius(Int(squash) * 1000) < dot_radius((Int(squash) + extra + 1) * 1000)
@@ -25,9 +25,8 @@ fn check_stripes(year: Int) {
   attempts = Day(year).attempts
   runs = Shouter.all.map(shouter => turns_of(shouter, attempts))
   starts = runs.map(run => stripe_starts(run.map(index => attempts[index])))
-  late_place = attempts[0].delays.find_where(delay => delay >= 900) else panic("nobody was late")
   in_all = starts[0].filter(bib => starts.all(block => block.has(bib)))
-  expect in_all == [attempts[0].line_up[late_place]]
+  expect in_all == [dawdler_of(attempts)]
 
   // The first picture gives nothing away.
   for block in attempts.chunks(40) { expect stripe_starts(block).is_empty() }

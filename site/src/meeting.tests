@@ -69,12 +69,12 @@ test "the best choice wins the rosette, and loses it with any of its motions" {
 test "next year has its own committee, with a fresh fund and new prices" {
   tab = open_committee(["Dawdler to the front", "Move the vans"])
   tab.click("Read next year’s paper")
-  expect tab.count(css(".committee")) == 0 and tab.texts(css(".story b"))[0] == "1,814 flattenings"
+  expect tab.count(css(".committee")) == 0 and tab.texts(css(".story b"))[0] == "2,260 flattenings"
   send_coupon(tab, "21")
   expect tab.count(css(".committee")) == 0
   send_coupon(tab, "Jan Kowalski")
   expect tab.texts(css(".price")) == ["£6", "£5", "£4", "£3", "£3", "£2"]
-  expect figures(tab)[..2] == ["£10 left", "1,814 flattenings"]
+  expect figures(tab)[..2] == ["£10 left", "2,260 flattenings"]
   expect Motion.all.all(motion => not tab.is_checked(motion.label))
   tab.click("Elocution lessons")
   tab.click("Strong tea")

@@ -1,6 +1,6 @@
 import ./film { band_position, damage_report }
 import ./motions { Motion }
-import ./samples { choice_of, reruns_of_1974 }
+import ./samples { choice_of, dawdler_of, reruns_of_1974 }
 
 // Does what each motion says, one after another, to a list of carriers.
 fn model(real: Attempt, dawdler: Bib, motions: [Motion]) -> Attempt {
@@ -33,8 +33,7 @@ test "a rerun is what its motions say, in whatever order they're applied" (
   }
 
   attempts = Day(year).attempts
-  late = attempts[0].delays.find_where(delay => delay >= 900) else panic("nobody was late")
-  dawdler = attempts[0].line_up[late]
+  dawdler = dawdler_of(attempts)
   for real in attempts[..20] {
     for count in 0..=motions.size {
       expect rerun(real, dawdler, choice_of(motions[..count]))

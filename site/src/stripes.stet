@@ -30,7 +30,7 @@ fn is_solid(block: [Row], place: Place) -> Bool {
   block.all(row => row.dots[place] >= solid_squash)
 }
 
-fn stripe_starters(block: [Row]) -> List<Bib> {
+pub fn stripe_starters(block: [Row]) -> List<Bib> {
   claim every bib: Bib { result.has(bib) == starts_stripe(block, bib) }
 
   var found = List<Bib>()

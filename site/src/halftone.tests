@@ -13,8 +13,8 @@ test "each dot is a circle in the middle of its column" {
 // The bibs over the left edges of a block's solid stripes. Dots of radius 4.5 touch their
 // neighbours.
 fn stripe_starts(block: [Attempt]) -> List<Int> {
-  rows = block.map(attempt => attempt.squashes())
-  is_solid = List.filled_by(40, place => rows.all(row => dot_radius(row[place]) >= 4.5))
+  rows = block.map(attempt => attempt.squashes().map(squash => dot_radius(squash).round_to(2)))
+  is_solid = List.filled_by(40, place => rows.all(radii => radii[place] >= 4.5))
   List
     .filled_by(39, i => i + 1)
     .filter(place => is_solid[place] and not is_solid[place - 1])
@@ -35,6 +35,9 @@ fn check_stripes(year: Int) {
 test "year after year, only the dawdler starts a solid stripe for every shouter" {
   check_stripes(each(1974..2004))
 }
+
+// Left in place, last year's dawdler would bring a whole column beside the dawdler's up to 4.495.
+test "the dawdler's edge isn't lost when the radii are rounded" { check_stripes(each(2131, 4413)) }
 
 test "in any other year too, only the dawdler starts a solid stripe for every shouter" (year: Int) {
   check_stripes(year)

@@ -14,7 +14,7 @@ test "the relapser takes 1.5 seconds for all but the Vicar, wherever they stand"
 }
 
 // The dot after the relapser's is 62 cm at 0.70 m/s. At 1 m/s they go 110, 70, and at 1.40 m/s they
-// go 174, 138, 102, 66. Solid is 70.4 cm or more.
+// go 174, 138, 102, 66. Solid is 70.2 cm or more.
 test "a relapser who would bury the dawdler's stripe stands just far enough tailward" {
   (speed, bib, place) = each((700, 10, 8), (700, 9, 8), (1000, 10, 7), (1000, 9, 7), (1400, 10, 5))
   var wanted = short_day(speed)

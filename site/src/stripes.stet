@@ -5,8 +5,8 @@ import ./day { Day }
 import ./inquiry { Row, row_of }
 import ./orders { turns_of }
 
-// From this squash on, a dot has a radius of 4.5, and runs into those above and below it.
-pub const solid_squash = 704_348
+// From this squash on, a dot's radius is printed as 4.5, and it runs into those above and below it.
+pub const solid_squash = 701_686
 
 fn block_of(shouter: Shouter, attempts: [Attempt]) -> List<Row> {
   turns_of(shouter, attempts).map(index => row_of(attempts[index]))

@@ -6,7 +6,7 @@ fn for_every_shouter(attempt: Attempt) -> List<Attempt> {
 }
 
 test "a dot is solid just when it's printed with a radius of 4.5" {
-  expect dot_radius(solid_squash - 1) < 4.5 <= dot_radius(solid_squash)
+  expect dot_radius(solid_squash - 1).round_to(2) < 4.5 <= dot_radius(solid_squash).round_to(2)
 }
 
 test "a stripe points at the carrier on its left edge" {

@@ -1,25 +1,18 @@
 import test_tabs { BrowserTab, css, open_blank_tab, open_tab, wait }
 import ./attempt { Attempt }
 import ./day { Day }
-import ./reading { numbers_at, numbers_in, printed_rows, remarks_on_latecomers, send_coupon }
+import ./reading {
+  numbers_at, numbers_in, open_paper, printed_rows, printed_stripes, remarks_on_latecomers,
+  send_coupon,
+}
 
 with test_tabs
 
 // Does what the caption says, using only what's printed.
 fn read_off_the_dawdler(tab: BrowserTab) -> List<Text> {
   tab.click("Who was shouting")
-  bibs = tab.texts(css(".bib"))
-  var stripes = Map<Text, Int>()
-  for block, rows in printed_rows(tab).chunks(40) {
-    is_solid = List.filled_by(40, place => rows.all(row => row.radii[place] >= 4.5))
-    for place in 1..40 {
-      if is_solid[place] and not is_solid[place - 1] {
-        stripes.get_or_insert(bibs[block * 40 + place], 0) += 1
-      }
-    }
-  }
-
-  stripes.retain((_, count) => count == 5)
+  var stripes = printed_stripes(tab)
+  stripes.retain((_, blocks) => blocks.size == 5)
   stripes.keys()
 }
 
@@ -222,4 +215,39 @@ test "the coupon's prompt is whole at any width" {
   set_time_limit(120s)
   tab = open_tab("/")
   for window_width in 320..1600 by 35 { check_prompt(tab, window_width) }
+}
+
+test "the dawdler can be read off the chart in 1982, when last year's has had to move" {
+  set_time_limit(120s)
+  expect read_off_the_dawdler(open_paper(1982)) == ["27"]
+}
+
+test "in 1975 Una gets an apology and an alibi, and it was Jan" {
+  tab = open_paper(1975)
+  send_coupon(tab, "21")
+  expect tab.texts(css(".verdict")) == [
+    "Una Doyle, now marked in red, starts a streak in 160 of the 200 rows. "
+      + "The Bugle apologises, and has sent round some fruit.",
+  ]
+  expect tab.count(css(".committee")) == 0
+  tab.click("Watch Una’s alibi")
+  expect tab.texts(css("dialog h2")) == ["Attempt 20"]
+  tab.press("escape")
+  send_coupon(tab, "10")
+  expect tab.texts(css("h1")) == ["It was Jan Kowalski"]
+}
+
+test "in 1976 Una has reformed, and Jan starts no streak at the tail of Brown Owl's line-up" {
+  set_time_limit(120s)
+  tab = open_paper(1976)
+  expect tab.texts(css(".story b")) == ["2,387 flattenings", "148 times"]
+  for (who, streaks) in [("Una", 1), ("Jan", 120)] {
+    send_coupon(tab, who)
+    expect tab.has_text(css(".verdict"), "starts a streak in {streaks} of the 200 rows.")
+  }
+
+  tab.click("Who was shouting")
+  expect tab.texts(css(".bib"))[80] == "10"
+  send_coupon(tab, "38")
+  expect tab.texts(css("h1")) == ["It was Len Gudgeon"]
 }

@@ -5,8 +5,8 @@ import ./film { damage_report, first_frame, last_frame }
 import ./orders { particulars }
 import ./quotes { quote }
 import ./reading {
-  click_row, numbers_at, point_at_dot, printed_row, printed_rows, remarks_on_latecomers,
-  send_coupon,
+  click_row, numbers_at, open_paper, point_at_dot, printed_row, printed_rows, printed_stripes,
+  remarks_on_latecomers, send_coupon,
 }
 import ./stall { Fruit, knocks }
 
@@ -143,4 +143,34 @@ test "from 1975, the story names the dawdler whom last year's coupon accepted" {
     expect tab.texts(css(".story p")).filter(words => words.contains("Last year"))
       == ["Last year’s dawdler, {name}, has promised the Vicar to do better."]
   }
+}
+
+test "in 1975 the story counts Una's flattenings, and she has a stripe for all but the Vicar" {
+  set_time_limit(120s)
+  tab = open_paper(1975)
+  expect tab.texts(css(".story b")) == ["2,260 flattenings", "150 times"]
+  tab.click("Who was shouting")
+  expect tab.texts(css(".shouter"))[1] == "The Vicar"
+  expect printed_stripes(tab).get("21") == [0, 2, 3, 4]
+}
+
+test "in 1975 Una is the worst off for the Major, and the Vicar's next attempt is as it was" {
+  set_time_limit(120s)
+  tab = open_paper(1975)
+  click_row(tab, 4)
+  expect tab.has_text(css("dialog header p"), "the Major shouting")
+  expect tab.texts(css("dialog dd"))[..3] == ["10.3 seconds", "26 carriers", "Una Doyle, 259 cm"]
+  tab.press("escape")
+  click_row(tab, 5)
+  expect tab.has_text(css("dialog header p"), "the Vicar shouting")
+  expect tab.texts(css("dialog dd"))[..2] == ["8.4 seconds", "15 carriers"]
+}
+
+test "Owen Pugh's second year running is as it was, and he has still promised the Vicar" {
+  set_time_limit(480s)
+  tab = open_paper(2076)
+  expect tab.texts(css(".story b")) == ["1,966 flattenings", "157 times"]
+  expect tab.is_visible("Last year’s dawdler, Owen Pugh, has promised the Vicar to do better.")
+  send_coupon(tab, "15")
+  expect tab.texts(css("h1")) == ["It was Owen Pugh"]
 }

@@ -47,3 +47,11 @@ test "an alibi that falls back passes over the accused's own lateness, even at t
   expect alibi([late_at(11), late_at(10), tidy()], 12) == 1
   expect alibi([late_at(0), cramped(), tidy()], 1) == 1
 }
+
+// In 2027 the Vicar puts Winnie just after the dawdler, so she's flattened even when she behaves.
+test "last year's dawdler has an alibi even when every attempt flattens them" {
+  attempts = Day(2027).attempts
+  expect attempts.all(attempt => is_flattened(attempt.squashes()[attempt.place_of(23)]))
+  expect alibi(attempts, 23) == 7 and attempts[7].shouter == :vicar
+  expect attempts[7].delays[attempts[7].place_of(23)] < 900
+}

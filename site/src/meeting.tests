@@ -1,5 +1,5 @@
 import test_tabs { BrowserTab, css, open_tab, wait }
-import ./reading { open_committee, send_coupon }
+import ./reading { open_committee, open_paper, printed_stripes, send_coupon }
 
 with test_tabs
 
@@ -79,6 +79,26 @@ test "next year has its own committee, with a fresh fund and new prices" {
   tab.click("Elocution lessons")
   tab.click("Strong tea")
   expect figures(tab) == ["£1 left", "420 flattenings", "150 dents"] and has_rosette(tab)
+}
+
+test "in 1975 the dawdler's motions are for Jan alone, and it takes tea to cure Una" {
+  set_time_limit(120s)
+  tab = open_paper(1975)
+  send_coupon(tab, "Jan")
+  tab.click("Who was shouting")
+  tab.click("Dawdler to the front")
+  expect figures(tab)[1] == "1,664 flattenings"
+  expect tab.texts(css(".bib")).chunks(40).map(bibs => bibs[39]) == List.filled(5, "10")
+  tab.click("Dawdler to the front")
+
+  tab.click("Elocution lessons")
+  expect figures(tab)[1] == "1,462 flattenings" and printed_stripes(tab).get("21") == [0, 2, 3, 4]
+  tab.click("Elocution lessons")
+  tab.click("Strong tea")
+  expect figures(tab)[1] == "1,229 flattenings" and printed_stripes(tab).keys() == ["10"]
+  tab.click("Elocution lessons")
+  expect tab.texts(css(".minutes p"))[1] == "420 flattenings against 2,260 on the day"
+  expect has_rosette(tab)
 }
 
 test "at 1280 by 900, the motions, the minutes and the whole chart can be in view together" {

@@ -87,3 +87,10 @@ test "with elocution and no band, no quote blames the band or makes an excuse fo
     }
   }
 }
+
+test "last year's dawdler makes excuses, and is blamed for the pile-up" {
+  attempt = Day(1975).attempts[4]
+  una = attempt.place_of(21)
+  expect excuses(attempt, una).any(line => quote(attempt, una).starts_with(line))
+  expect mishap(attempt, una + 1) == :piled_on(una)
+}

@@ -1,6 +1,8 @@
 // Reads the chart back from the page, with no help from the code that laid it out.
 import test_tabs { BrowserTab, css, open_tab }
 import ./attempt { Attempt }
+import ./day { Day }
+import ./samples { dawdler_of }
 
 pub data PrintedRow { index: Int, x: F64, y: F64, radii: List<F64> }
 
@@ -46,6 +48,34 @@ pub fn click_row(tab: BrowserTab, index: Int) {
 pub fn send_coupon(tab: BrowserTab, who: Str) {
   tab.type("Bib number or name", who)
   tab.click("Accuse")
+}
+
+// Solves every paper before this year's.
+pub fn open_paper(year: Int) -> BrowserTab {
+  tab = open_tab("/")
+  tab.set_frame_rate(4)
+  for earlier in 1974..year {
+    send_coupon(tab, "{dawdler_of(Day(earlier).attempts)}")
+    tab.click("Read next year’s paper")
+  }
+
+  tab
+}
+
+// The blocks in which each bib starts a solid stripe, once the rows are sorted by who was shouting.
+pub fn printed_stripes(tab: BrowserTab) -> Map<Text, List<Int>> {
+  bibs = tab.texts(css(".bib"))
+  var stripes = Map<Text, List<Int>>()
+  for block, rows in printed_rows(tab).chunks(40) {
+    is_solid = List.filled_by(40, place => rows.all(row => row.radii[place] >= 4.5))
+    for place in 1..40 {
+      if is_solid[place] and not is_solid[place - 1] {
+        stripes.get_or_insert(bibs[block * 40 + place], []).push(block)
+      }
+    }
+  }
+
+  stripes
 }
 
 // The paper of 1974, with Una Doyle named and these motions ticked.

@@ -3,7 +3,7 @@ import random { Rng }
 import ./attempt { Attempt, Delay, reaction_time, shortest_late }
 import ./conditions { Conditions }
 import ./crew { Bib, Place, Shouter, crew_size, in_bib_order, is_whole_crew }
-import ./relapse { relapse }
+import ./relapse { is_relapse_of, relapse }
 import ./stripes { starts_stripe_in_every_block, suspects }
 
 pub const first_year = 1974
@@ -61,12 +61,21 @@ pub fn Day.new(year: Int) -> Day {
     starts_stripe_in_every_block(result.attempts, bib) == result.is_dawdler(bib)
   }
 
-  claim (result.last_years_dawdler is none) == (year <= 1974)
+  claim if year <= 1974 {
+    result.last_years_dawdler is none
+  } else {
+    result.last_years_dawdler == fair_deal(year - 1).dawdler
+  }
 
   // Nobody relapses in the first year, and a dawdler of two years running has nothing to add.
   claim result.dawdler == fair_deal(year).dawdler
   claim if year <= 1974 or result.last_years_dawdler == result.dawdler {
     result.attempts == fair_deal(year).attempts
+  } else {
+    every i, attempt in result.attempts {
+      relapser = fair_deal(year - 1).dawdler
+      is_relapse_of(fair_deal(year).attempts[i], attempt, relapser, result.dawdler)
+    }
   }
 
   dealt = fair_deal(year)

@@ -85,10 +85,16 @@ pub proof fn chart_exposes_dawdler(day: Day, rows: [Row], bib: Bib) {
 pub proof fn story_names_last_years_answer(year: Int, bib: Bib) {
   require year >= 1975
 
-  spec rows = Day(year - 1).attempts.map(row_of)
-  claim (Day(year).last_years_dawdler == bib) == (streaks_of(rows, bib) == rows.size)
+  claim if Day.new(year) returns day {
+    if Day.new(year - 1) returns last_year {
+      rows = last_year.attempts.map(row_of)
+      (day.last_years_dawdler == bib) == (streaks_of(rows, bib) == rows.size)
+    }
+  }
 
-  chart_exposes_dawdler(Day(year - 1), rows, bib)
+  if Day.new(year - 1) returns last_year {
+    chart_exposes_dawdler(last_year, last_year.attempts.map(row_of), bib)
+  }
 }
 
 // Anybody who's wrongly accused has an alibi to watch, and really is prompt in that attempt.

@@ -114,6 +114,4 @@ proof fn latecomers_are_flattened(attempt: Attempt, place: Place) {
   claim if attempt.is_late(place) { is_flattened(attempt.squashes()[place]) }
 
   prove attempt.heard_at(place + 1) == attempt.heard_at(place) + attempt.delays[place]
-
-  if place > 0 { squash_carries_over(attempt, place) }
 }

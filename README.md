@@ -48,7 +48,9 @@ Nothing else about the day changes, unless the relapse would spoil the puzzle:
 
 - Standing one or two places tailward of the dawdler, they can bury the edge of the dawdler's stripe.
   In just that shouter's line-up, they then change places with the nearest carrier toward the tail
-  whose place leaves it showing. The delays stay with the places. This first happens in 1982.
+  whose place leaves it showing. The delays stay with the places. This happens in about one year in
+  eight, from 1982. One dot that isn't solid counts as an edge, so it can be very faint, as it is in
+  the Major's block of 1984. The Vicar's block is always as clear as it was.
 - If they happened to be late in all forty of the Vicar's attempts too, there would be two dawdlers.
   So they'd be prompt in the first of those. No year is known to need this.
 
@@ -138,9 +140,23 @@ allow. The story and the minutes count only the dents.
   it accepts the dawdler alone.
 - *Checked on every call:* that the dawdler alone starts a solid stripe in all five blocks, with a
   column that isn't solid on its left. The check is proved right, and no paper is printed without
-  passing it. A day that failed would be dealt again, and the page would panic after ten deals.
-- *Only tested:* that the first deal passes, as it has in every year tried, that a solid dot is drawn
-  with a radius of at least 4.5, and that each line of bibs is printed over its own rows.
+  passing it. A deal that failed would be dealt again, and the page would panic after ten deals. The
+  day is checked again after the relapse, and the page would panic if it failed then.
+- *Only tested:* that the first deal passes, and so does its relapse, as they have in every year
+  tried. So is that a solid dot is drawn with a radius of at least 4.5, and that each line of bibs is
+  printed over its own rows.
+
+**Last year's dawdler only behaves for the Vicar.**
+
+- *Proved,* for any paper from 1975: they're late in every real attempt that the Vicar isn't shouting,
+  and take exactly 1.5 seconds unless they're this year's dawdler too. The bib that the story is given
+  is the one that last year's coupon accepts, and the story of 1974 is given none.
+- *Proved:* the relapse never changes who the dawdler is or where they stand, any gap, speed or
+  shouter, or the delay in any place but the one that the relapser ends up in. It moves one other
+  carrier at most in each line-up. The Vicar's attempts are untouched, if the relapser was prompt in
+  any of them. The day of 1974 is as it was dealt, and so is that of a dawdler's second year running.
+- *Only tested:* that a line-up changes only when the stripe needs it, and by as few places as will
+  do. So are the story's sentence, and that the first thirty years have the dawdlers they always had.
 
 **The committee never overspends, and the rosette is fair.**
 
@@ -176,7 +192,7 @@ start and the accused isn't flattened, however the rows are sorted. If there's n
 which they weren't late, which is attempt 1 for everybody but last year's dawdler.
 
 - *Proved,* for any year: anybody who's wrongly accused has an alibi, and wasn't late in it. It's the
-  first row that qualifies, or else attempt 1.
+  first row that qualifies, or else the first in which they were prompt.
 - *Only tested:* which rows qualify, and that the button plays that row.
 
 **The commentary keeps the secret.** It calls every latecomer “Somebody” until that year's dawdler
@@ -213,7 +229,7 @@ of many sizes.
 
 | | |
 |-|-|
-| The rules, with no vars or views | `attempt`, `day`, `conditions`, `crew`, `inquiry`, `stripes`, `buckle`, `skeleton`, `stall`, `quotes`, `orders` |
+| The rules, with no vars or views | `attempt`, `day`, `relapse`, `conditions`, `crew`, `inquiry`, `stripes`, `buckle`, `skeleton`, `stall`, `quotes`, `orders` |
 | The committee's rules, likewise | `motions`, `rerun`, `committee` |
 | Layout and timing, likewise | `halftone`, `lettering`, `film`, `camera`, `balloon`, `peel`, `geometry` |
 | The state | `edition`, `reader` |

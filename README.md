@@ -85,10 +85,14 @@ the page. In a narrower window, it comes after “Stop press”.
 
 ## The rules, and how they're checked
 
-The proofs are about the numbers that the page is given. That it draws them is only tested, by
-reading its SVG back. For any attempt, working out a quote, the dragon's shape, the upset crates, the
-commentary and the damage is proved never to panic. For dealing a day, the committee's sums, laying
-out the chart, the camera and the views, that's only tested.
+Two limits apply to all the rules below.
+
+- The proofs are about the numbers that the page is given. That it draws them is only tested, by
+  reading its SVG back.
+- A proof says nothing of code that *panics,* or stops with an error. Working out any attempt's quotes,
+  dragon, upset crates, commentary and damage is proved never to panic. The rest is only tested for
+  that: *dealing* a day's attempts at random from its year, the committee's sums, the chart's layout,
+  the camera and the views. So “any year” means any year whose paper gets printed.
 
 **The dragon never comes apart.**
 
@@ -124,8 +128,8 @@ allow. The story and the minutes count only the dents.
   it. A pile-up is traced to a late carrier, or the van, with everybody in between flattened. The
   crate that a carrier ends up in is one that the replay upsets, and no crate goes over without
   somebody in it.
-- *Only tested:* turning those facts into words, which for the fruit covers every quote of two years.
-  So is that next year's paper has its own quotes, replays, sorting and figures.
+- *Only tested:* turning those facts into words, and that next year's paper has its own quotes,
+  replays, sorting and figures. The fruit is checked in every quote of two years.
 - *Only tested:* that pointing picks the right dot. The centre and rim of all 8,000 are tried in each
   order. In the browser, a mouse tries every row and column, and a finger tries forty dots. Where
   dots overlap, or on bare paper, the nearest wins.
@@ -138,32 +142,34 @@ allow. The story and the minutes count only the dents.
   all that shouter's attempts.
 - *Proved of the coupon's rule,* which reads the rows' squashes and bibs and is never told the answer:
   it accepts the dawdler alone.
-- *Checked on every call:* that the dawdler alone starts a solid stripe in all five blocks, with a
-  column that isn't solid on its left. The check is proved right, and no paper is printed without
-  passing it. A deal that failed would be dealt again, and the page would panic after ten deals. The
-  day is checked again after the relapse, and the page would panic if it failed then.
-- *Only tested:* that the first deal passes, and so does its relapse, as they have in every year
-  tried. So is that a solid dot is drawn with a radius of at least 4.5, and that each line of bibs is
-  printed over its own rows.
+- *Checked on every call,* before a paper is printed: the dawdler alone starts a solid stripe in all
+  five blocks. That means that all of their dots are solid, and at least one in the column to their
+  left isn't. A day that failed would be dealt again, and the page would panic after ten deals, or if
+  the day failed after the relapse.
+- *Neither proved nor checked:* that the start of the stripe can be seen. One dot that's a hair short
+  of solid passes the check. From 1984, in about one year in seven, the dawdler's stripe runs into
+  last year's dawdler's in some block (see REVIEWS.md).
+- *Only tested:* that every day passes the check the first time, that a solid dot is drawn with a
+  radius of at least 4.5, and that each line of bibs is printed over its own rows.
 
 **Last year's dawdler only behaves for the Vicar.**
 
 - *Proved,* for any paper from 1975: they're late in every real attempt that the Vicar isn't shouting,
-  and take exactly 1.5 seconds unless they're this year's dawdler too. The bib that the story is given
-  is the one that last year's coupon accepts, and the story of 1974 is given none.
+  and take exactly 1.5 seconds unless they're this year's dawdler too. The carrier who's picked for the
+  story is the one whom last year's coupon accepts, and nobody is picked in 1974.
 - *Proved:* the relapse never changes who the dawdler is or where they stand, any gap, speed or
   shouter, or the delay in any place but the one that the relapser ends up in. It moves one other
   carrier at most in each line-up. The Vicar's attempts are untouched, if the relapser was prompt in
-  any of them. The day of 1974 is as it was dealt, and so is that of a dawdler's second year running.
-- *Only tested:* that a line-up changes only when the stripe needs it, and by as few places as will
-  do. So are the story's sentence, and that the first thirty years have the dawdlers they always had.
+  any of them. Nothing changes in 1974, or in a year whose dawdler was also last year's.
+- *Only tested:* the story's sentence, that the first thirty years have the dawdlers they always had,
+  and that a line-up changes only to pass the stripe's check, and by as few places as will do.
 
 **The committee never overspends, and the rosette is fair.**
 
 - *Proved,* for any year and any run of ticks: the carried motions cost £10 at most. A tick is refused
   just when it would overspend, and the shortfall is by how much. Unticking gives back the whole
-  price. The prices move up a line each year. You have the rosette just when no affordable choice
-  flattens fewer.
+  price. Each year, every motion takes the price of the one below it. You have the rosette just when
+  no affordable choice flattens fewer.
 - *Only tested:* 1974's prices, counting the flattenings and dents, and that the committee sits just
   when the dawdler is named, with that year's day and dawdler.
 
@@ -174,8 +180,9 @@ allow. The story and the minutes count only the dents.
   and their order can't matter. It has every bib once, nobody in it reacts in under 55 ms, and
   attempts that shared a line-up still do. So all that's proved above of any attempt holds for a
   rerun: its dragon stays whole and parks, flame and all, and its dots, quotes and replay agree.
-- *Only tested:* that the chart, the quotes and the replay follow the picture that's shown, and the
-  news doesn't. So are the switch, and that the motions, the minutes and the chart fit in 1280 by 900.
+- *Only tested:* the switch, and that the chart, the quotes and the replay follow the picture that's
+  shown, while the news doesn't. Also that a window of 1280 by 900 can be scrolled to show the
+  motions, the minutes and the whole chart together.
 
 **The bibs can be read** in any window from 360 pixels wide, with all forty columns in view. Their
 type is at least 10 pixels, and none overlaps a bib or a dot. On a narrow chart they take turns
@@ -183,7 +190,7 @@ between two lines, each with a leader down to its column, and the chart grows ta
 the shouters' names and the words along the top get the same 10 pixels, and overlap nothing. On a
 narrow chart, a reading takes two lines.
 
-- *Proved:* the size that's chosen comes to 10 pixels or more, on any chart from 312 pixels wide.
+- *Proved:* the size of type that's chosen is 10 pixels or more, on any chart from 312 pixels wide.
 - *Only tested,* at 32 widths: that they're drawn at that size, over their columns, with no overlaps.
   The other words are tried at 15 widths, in each order.
 
@@ -193,10 +200,12 @@ which they weren't late, which is attempt 1 for everybody but last year's dawdle
 
 - *Proved,* for any year: anybody who's wrongly accused has an alibi, and wasn't late in it. It's the
   first row that qualifies, or else the first in which they were prompt.
-- *Only tested:* which rows qualify, and that the button plays that row.
+- *Only tested:* counting a row's streaks to see whether it qualifies, and that the button plays the
+  alibi's row.
 
 **The commentary keeps the secret.** It calls every latecomer “Somebody” until that year's dawdler
-has been named. Quotes, “Worst off” and the label on the accused always give names.
+has been named. Quotes, “Worst off” and the label on the accused always give names, so a replay with
+just one pile-up can still give the dawdler away.
 
 - *Proved:* while it's keeping the secret, it says the same whoever stands where.
 - *Only tested:* its words, and that it starts naming names just when the dawdler has been named.

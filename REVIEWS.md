@@ -58,3 +58,64 @@ came out right:
   paper again.
 - **On a phone, “Read next year's paper” stays where it is on the page.** At 360 by 740, the new
   date, headline and chart are all out of sight above, and what shows is an empty coupon.
+
+## 2027-01-08, of e8e1d95
+
+The code is the same as in the review above, so its two bugs stand. This one looked elsewhere.
+
+### What was tried
+
+The built page was driven in Chromium, with touch, the pen and the display settings emulated. Nothing
+panicked, and apart from what's listed below, these all came out right:
+
+- Dark mode, reduced motion, a light high-contrast theme, and windows up to 3840 pixels wide.
+- A whole year by keys alone, following the focus. Holding Enter on the coupon, and Escape in mid-peel.
+- A pen, a right click, a long press, picking a dot while pinched in, and dragging the slider out of
+  the replay.
+- Ninety replays in a row, which left no elements or listeners behind. On a processor slowed six
+  times, accusing, ticking and turning the year each took under a second.
+- In a throwaway test of 200 years: no real attempt spares the van or leaves anybody unsquashed, and
+  everybody who blames the band ends up within 4.5 m of it along the kerb. From 1974 to 1979, no
+  affordable choice adds flattenings or dents, and 64,800 of the reruns' quotes name only upset fruit.
+
+### Bugs, worst first
+
+**1. A tap on a quote presses the control that's hidden under it, and can throw the year away.**
+
+- *Input:* a touch screen of 1180 by 820, which is a tablet held sideways. Accuse 21, and carry “Strong
+  tea”. Scroll to 200 pixels from the top, and tap the last dot of attempt 90. Hari Gill's quote opens
+  over part of “Stop press”. Tap the end of his words, “I only came out for a loaf.”
+- *Right:* the quote stays or is put away, and nothing else happens. It's an opaque card with a button
+  of its own, and the reader didn't touch any control that they could see.
+- *Seen:* the tap presses “Read next year's paper”, behind the card. The paper becomes 1975's, and
+  1974's committee and rerun are gone. The only way back is a reload, so in a later year it means
+  solving every paper again.
+- *Also seen,* with no motion carried: tap the first dot of attempt 20, and then Rita Chung's portrait.
+  That carries “Strong tea”, and the chart changes to the rerun.
+
+**2. With a dark high-contrast theme, the chart is black on black.**
+
+- *Input:* open the page with forced colours and a dark scheme, as Windows' dark contrast themes set
+  them. In Chromium's tools, emulate `forced-colors: active` and `prefers-color-scheme: dark`.
+- *Right:* the dots stand out from the paper, as the story's words do. The chart is the whole puzzle,
+  and this setting is used by people who need more contrast.
+- *Seen:* the paper turns black and the story white, but the dots stay #211d1a, for a contrast of about
+  1.3 to 1. The big pile-ups are faint smudges. The small dots, “TAIL”, “HEAD”, and the key's dots and
+  sizes can hardly be seen at all.
+
+**3. After a scroll, a click replays a different row from the one that's lit and quoted.**
+
+- *Input:* a window of 1280 by 720, in 1974. Point at the 11th dot of attempt 41. Without moving the
+  pointer, scroll down 100 pixels by the wheel, wait two seconds, and click.
+- *Right:* the red row, the quote and the replay are all of one attempt, whichever that is.
+- *Seen:* row 41 is still red, and Frank Tibbs's quote from attempt 41 is now under the pointer. The
+  click replays attempt 69. It's a small bug, since it needs the pointer to stay quite still.
+
+### For the owner to decide
+
+- **Pinched in on a phone, a quote doesn't fit the screen.** README.md leaves zooming to the browser,
+  and a row is under 2 pixels tall there, so it's the way to pick a particular dot. The right dot is
+  picked, but at 390 by 844 and twice the size, half of the quote is off the screen until you pan.
+- **Large type doesn't fit a narrow window.** At 360 pixels wide, with the browser's type at 20 pixels
+  in place of 16, the last tab is cut off at “Who was” until the tabs are scrolled. Once a motion is
+  carried, the switch makes the whole page scroll sideways.

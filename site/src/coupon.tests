@@ -251,3 +251,16 @@ test "in 1976 Una has reformed, and Jan starts no streak at the tail of Brown Ow
   send_coupon(tab, "38")
   expect tab.texts(css("h1")) == ["It was Len Gudgeon"]
 }
+
+test "in 1984 Horace has moved, and Jan's stripe has an edge in the Major's block" {
+  set_time_limit(120s)
+  tab = open_paper(1984)
+  expect read_off_the_dawdler(tab) == ["10"]
+  bibs = tab.texts(css(".bib"))[120..160]
+  expect tab.texts(css(".shouter"))[3] == "The Major"
+  expect [bibs[15], bibs[18], bibs[20]] == ["8", "30", "10"]
+
+  // A dot that's only just flattened has a radius of 4.04.
+  expect printed_rows(tab)[120..160].count(row => row.radii[19] <= 4.04) == 31
+  expect tab.texts(css(".story b")) == ["2,461 flattenings", "149 times"]
+}

@@ -4,7 +4,7 @@ import ./attempt { Attempt, Delay, reaction_time, shortest_late }
 import ./conditions { Conditions }
 import ./crew { Bib, Place, Shouter, crew_size, in_bib_order, is_whole_crew }
 import ./relapse { is_relapse_of, relapse }
-import ./stripes { starts_stripe_in_every_block, suspects }
+import ./stripes { has_clear_edge_in_every_block, starts_stripe_in_every_block, suspects }
 
 pub const first_year = 1974
 pub const attempt_count = 200
@@ -60,6 +60,9 @@ pub fn Day.new(year: Int) -> Day {
   claim every bib: Bib {
     starts_stripe_in_every_block(result.attempts, bib) == result.is_dawdler(bib)
   }
+
+  // A reader can see where that stripe starts.
+  claim has_clear_edge_in_every_block(result.attempts, result.dawdler)
 
   claim if year <= 1974 {
     result.last_years_dawdler is none

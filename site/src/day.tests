@@ -48,6 +48,23 @@ test "each year keeps its dawdler, who is next year's last year's dawdler" {
   }
 }
 
+// In how many of one shouter's turns the carrier just tailward of this one isn't flattened.
+fn clear_rows(attempts: [Attempt], shouter: Shouter, bib: Bib) -> Int {
+  turns = attempts.filter(attempt => attempt.shouter == shouter)
+  turns.count(attempt => attempt.squashes()[attempt.place_of(bib) - 1] <= 500_000)
+}
+
+fn has_faint_edge(day: Day) -> Bool {
+  Shouter.all.any(shouter => clear_rows(day.attempts, shouter, day.dawdler) < 25)
+}
+
+test "the dawdler's stripe has a clear edge in every block, for a thousand years" {
+  set_time_limit(120s)
+  expect List.filled_by(1000, i => 1974 + i).count(year => has_faint_edge(Day(year))) == 0
+}
+
+test "so it has in any year" (year: Int) { expect not has_faint_edge(Day(year)) }
+
 // The ticket's words, with no care for the puzzle.
 fn plain_relapse(year: Int) -> List<Attempt> {
   var attempts = fair_deal(year).attempts

@@ -1,5 +1,5 @@
 // What a reader sees in the shouters' order: columns of dots that run together into solid stripes.
-import ./attempt { Attempt, squash_carries_over }
+import ./attempt { Attempt, is_flattened, squash_carries_over }
 import ./crew { Bib, Place, Shouter, crew_size, in_bib_order }
 import ./day { Day }
 import ./inquiry { Row, row_of }
@@ -7,6 +7,9 @@ import ./orders { turns_of }
 
 // From this squash on, a dot's radius is printed as 4.5, and it runs into those above and below it.
 pub const solid_squash = 701_686
+
+// A stripe's edge can be seen if the dot on its left is unflattened in this many rows of the 40.
+const fewest_clear_rows = 25
 
 fn block_of(shouter: Shouter, attempts: [Attempt]) -> List<Row> {
   turns_of(shouter, attempts).map(index => row_of(attempts[index]))
@@ -51,6 +54,17 @@ pub fn suspects(attempts: [Attempt]) -> List<Bib> {
 
   starters = Shouter.all.map(shouter => stripe_starters(block_of(shouter, attempts)))
   in_bib_order().filter(bib => starters.all(bibs => bibs.has(bib)))
+}
+
+pub fn has_clear_edge(block: [Row], bib: Bib) -> Bool {
+  clear_rows = block.count(
+    row => row.bibs.find(bib) is some(place) and place > 0 and not is_flattened(row.dots[place - 1])
+  )
+  clear_rows >= fewest_clear_rows
+}
+
+pub fn has_clear_edge_in_every_block(attempts: [Attempt], bib: Bib) -> Bool {
+  Shouter.all.all(shouter => has_clear_edge(block_of(shouter, attempts), bib))
 }
 
 // However a day is dealt, and before it's checked, the dawdler's dot is solid in every row.

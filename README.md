@@ -46,11 +46,12 @@ still names them, and the day is left as it was dealt.
 
 Nothing else about the day changes, unless the relapse would spoil the puzzle:
 
-- Standing one or two places tailward of the dawdler, they can bury the edge of the dawdler's stripe.
-  In just that shouter's line-up, they then change places with the nearest carrier toward the tail
-  whose place leaves it showing. The delays stay with the places. This happens in about one year in
-  eight, from 1982. One dot that isn't solid counts as an edge, so it can be very faint, as it is in
-  the Major's block of 1984. The Vicar's block is always as clear as it was.
+- Standing tailward of the dawdler, they can bury the edge of the dawdler's stripe. The edge is *clear*
+  if the dot on the dawdler's left is unflattened in at least 25 of the block's 40 rows. Where the
+  relapse would spoil that, they change places with the nearest carrier toward the tail whose place
+  leaves it clear, or if there's none, with the carrier just headward of the dawdler. That's in just
+  that shouter's line-up, and the delays stay with the places. It happens in about two years in five,
+  from 1980.
 - If they happened to be late in all forty of the Vicar's attempts too, there would be two dawdlers.
   So they'd be prompt in the first of those. No year is known to need this.
 
@@ -143,14 +144,12 @@ allow. The story and the minutes count only the dents.
 - *Proved of the coupon's rule,* which reads the rows' squashes and bibs and is never told the answer:
   it accepts the dawdler alone.
 - *Checked on every call,* before a paper is printed: the dawdler alone starts a solid stripe in all
-  five blocks. That means that all of their dots are solid, and at least one in the column to their
-  left isn't. A day that failed would be dealt again, and the page would panic after ten deals, or if
-  the day failed after the relapse.
-- *Neither proved nor checked:* that the start of the stripe can be seen. One dot that's a hair short
-  of solid passes the check. From 1984, in about one year in seven, the dawdler's stripe runs into
-  last year's dawdler's in some block (see REVIEWS.md).
-- *Only tested:* that every day passes the check the first time, that a solid dot is drawn with a
-  radius of at least 4.5, and that each line of bibs is printed over its own rows.
+  five blocks, and each of those has a clear edge. Starting one means that all of their dots are solid,
+  and at least one in the column to their left isn't. A day that failed would be dealt again, with the
+  same dawdler. The page would panic after ten deals, or if the day failed after the relapse.
+- *Only tested:* that the first thousand years pass the check the first time. The earliest that doesn't
+  is the year 724,749. Also that a solid dot is drawn with a radius of at least 4.5, and that each line
+  of bibs is printed over its own rows.
 
 **Last year's dawdler only behaves for the Vicar.**
 
@@ -162,7 +161,7 @@ allow. The story and the minutes count only the dents.
   carrier at most in each line-up. The Vicar's attempts are untouched, if the relapser was prompt in
   any of them. Nothing changes in 1974, or in a year whose dawdler was also last year's.
 - *Only tested:* the story's sentence, that the first thirty years have the dawdlers they always had,
-  and that a line-up changes only to pass the stripe's check, and by as few places as will do.
+  and that a line-up changes only to keep the edge clear, with the relapser standing where the rule says.
 
 **The committee never overspends, and the rosette is fair.**
 

@@ -4,7 +4,7 @@ import ./attempt { Attempt, Delay, reaction_time, shortest_late }
 import ./conditions { Conditions }
 import ./crew { Bib, Place, Shouter, crew_size, in_bib_order, is_whole_crew }
 import ./relapse { is_relapse_of, relapse }
-import ./stripes { has_clear_edge_in_every_block, starts_stripe_in_every_block, suspects }
+import ./stripes { has_clear_edge_in_every_block, is_fair_puzzle, starts_stripe_in_every_block }
 
 pub const first_year = 1974
 pub const attempt_count = 200
@@ -87,7 +87,7 @@ pub fn Day.new(year: Int) -> Day {
   if last_years_dawdler == dealt.dawdler { return Day { ..dealt, last_years_dawdler } }
 
   attempts = relapse(dealt.attempts, last_years_dawdler, dealt.dawdler)
-  if suspects(attempts) != [dealt.dawdler] { panic("a relapse leaves the puzzle fair") }
+  if not is_fair_puzzle(attempts, dealt.dawdler) { panic("a relapse leaves the puzzle fair") }
   Day { attempts, dawdler: dealt.dawdler, last_years_dawdler }
 }
 
@@ -98,19 +98,21 @@ fn fair_deal(seed: Int) -> Day {
     starts_stripe_in_every_block(result.attempts, bib) == result.is_dawdler(bib)
   }
 
-  // A freak run of luck could hide the edge of the dawdler's stripe, or give somebody else one in
-  // every block. No seed is known to, but such a day would be dealt again.
+  claim has_clear_edge_in_every_block(result.attempts, result.dawdler)
+
+  // A freak run of luck can blur the edge of the dawdler's stripe, or give somebody else one in
+  // every block. Such a day is dealt again, with the same dawdler.
   var rng = random.new(seed)
+  dawdler = rng.between(1, crew_size)
   for _ in 0..most_deals {
-    day = deal(edit rng)
-    if suspects(day.attempts) == [day.dawdler] { return day }
+    day = deal(edit rng, dawdler)
+    if is_fair_puzzle(day.attempts, day.dawdler) { return day }
   }
 
   panic("nearly every deal is a fair puzzle")
 }
 
-fn deal(edit rng: Rng) -> Day {
-  dawdler = rng.between(1, crew_size)
+fn deal(edit rng: Rng, dawdler: Bib) -> Day {
   conditions = Conditions(edit rng)
   turns = share_out_turns(edit rng, dawdler)
 

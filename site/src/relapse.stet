@@ -3,7 +3,7 @@
 import ./attempt { Attempt, reaction_time }
 import ./crew { Bib, Place, Shouter, crew_size, is_whole_crew }
 import ./inquiry { row_of }
-import ./stripes { stripe_starters }
+import ./stripes { has_clear_edge }
 
 const relapse_delay = 1500
 
@@ -99,7 +99,8 @@ fn relapsing_at(take attempt: Attempt, relapser: Bib, place: Place) -> Attempt {
 }
 
 // Their own place in one shouter's turns, unless their pile-ups would bury the edge of the
-// dawdler's stripe. Then it's the nearest place toward the tail that leaves the edge showing.
+// dawdler's stripe. Then it's the nearest place toward the tail that leaves the edge clear, or
+// failing that, the place just headward of the dawdler.
 fn where_to_stand(dealt: [Attempt], shouter: Shouter, relapser: Bib, dawdler: Bib) -> Place {
   proved require relapser != dawdler
   proved require every a in dealt {
@@ -114,14 +115,14 @@ fn where_to_stand(dealt: [Attempt], shouter: Shouter, relapser: Bib, dawdler: Bi
   }
 
   turns = dealt.filter(attempt => attempt.shouter == shouter)
-  own_place = turns[0].place_of(relapser)
+  (own_place, dawdler_place) = (turns[0].place_of(relapser), turns[0].place_of(dawdler))
 
   // They behave for the Vicar, and pile-ups only spread toward the head.
-  if shouter == :vicar or own_place > turns[0].place_of(dawdler) { return own_place }
+  if shouter == :vicar or own_place > dawdler_place { return own_place }
   for place in reverse 0..=own_place {
     block = turns.map(attempt => row_of(relapsing_at(attempt, relapser, place)))
-    if stripe_starters(block).has(dawdler) { return place }
+    if has_clear_edge(block, dawdler) { return place }
   }
 
-  panic("no pile-up is solid all the way from the tail to the dawdler in every turn")
+  Place.of(dawdler_place + 1) else panic("the dawdler is never dealt the front place")
 }

@@ -33,7 +33,7 @@ fn is_solid(block: [Row], place: Place) -> Bool {
   block.all(row => row.dots[place] >= solid_squash)
 }
 
-pub fn stripe_starters(block: [Row]) -> List<Bib> {
+fn stripe_starters(block: [Row]) -> List<Bib> {
   claim every bib: Bib { result.has(bib) == starts_stripe(block, bib) }
 
   var found = List<Bib>()
@@ -65,6 +65,11 @@ pub fn has_clear_edge(block: [Row], bib: Bib) -> Bool {
 
 pub fn has_clear_edge_in_every_block(attempts: [Attempt], bib: Bib) -> Bool {
   Shouter.all.all(shouter => has_clear_edge(block_of(shouter, attempts), bib))
+}
+
+// The caption's question has this one answer, and a reader can see it.
+pub fn is_fair_puzzle(attempts: [Attempt], dawdler: Bib) -> Bool {
+  suspects(attempts) == [dawdler] and has_clear_edge_in_every_block(attempts, dawdler)
 }
 
 // However a day is dealt, and before it's checked, the dawdler's dot is solid in every row.

@@ -1,6 +1,9 @@
-import test_tabs { css, open_blank_tab, open_tab, wait }
+import test_tabs { BrowserTab, css, open_blank_tab, open_tab, wait }
 import ./day { Day }
-import ./reading { dot_position, point_at_dot, printed_rows }
+import ./reading {
+  dot_position, open_touch_screen, point_at_dot, printed_rows, scroll_to, send_coupon, tap_at,
+  tap_dot,
+}
 
 with test_tabs
 
@@ -120,4 +123,43 @@ test "a press that's dragged off the chart and let go replays nothing" {
   tab.point_at(css("#chart"), tab.bounding_box(css("#chart")).width + 150.0, 300.0)
   tab.pointer_up()
   expect tab.count(css("dialog, #interview")) == 0
+}
+
+// A tablet held sideways, with Una Doyle named and these motions carried.
+fn open_tablet(motions: [Str]) -> BrowserTab {
+  tab = open_touch_screen(1180, 820)
+  send_coupon(tab, "21")
+  for motion in motions { tab.tap(motion) }
+  wait(1s)
+  scroll_to(tab, 200.0)
+  tab
+}
+
+// Taps the middle of where a part of the quote covers a control.
+fn tap_over(tab: BrowserTab, part: Str, control: Str) {
+  (a, b) = (tab.bounding_box(part), tab.bounding_box(control))
+  expect a.overlaps(b)
+  x = (max(a.x, b.x) + min(a.x + a.width, b.x + b.width)) / 2.0
+  y = (max(a.y, b.y) + min(a.y + a.height, b.y + b.height)) / 2.0
+  tap_at(tab, x, y)
+}
+
+test "a tap on Hari's words puts them away, and doesn't turn the year" {
+  set_time_limit(120s)
+  tab = open_tablet(["Strong tea"])
+  tap_dot(tab, 89, 39)
+  expect tab.texts(css("#interview blockquote")) == ["“I only came out for a loaf.”"]
+  tap_over(tab, css("#interview blockquote"), "Read next year’s paper")
+  expect tab.count(css("#interview")) == 0
+  expect tab.is_visible("Carnival Monday, 1974") and tab.is_checked("Strong tea")
+}
+
+test "a tap on Rita's portrait puts it away, and carries no motion" {
+  set_time_limit(120s)
+  tab = open_tablet([])
+  tap_dot(tab, 19, 0)
+  expect tab.texts(css("#interview h3")) == ["Rita Chung, bib 18"]
+  tap_over(tab, css("#interview svg"), css(".motion", showing: "Strong tea"))
+  expect tab.count(css("#interview, .motion :checked")) == 0
+  expect tab.has_text(css("figcaption"), "Our picture.")
 }

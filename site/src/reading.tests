@@ -1,5 +1,5 @@
 // Reads the chart back from the page, with no help from the code that laid it out.
-import test_tabs { BrowserTab, css, open_tab }
+import test_tabs { BrowserTab, css, open_blank_tab, open_tab }
 import ./attempt { Attempt }
 import ./day { Day }
 import ./samples { dawdler_of }
@@ -43,6 +43,38 @@ pub fn click_row(tab: BrowserTab, index: Int) {
   point_at_dot(tab, index, 20)
   tab.pointer_down()
   tab.pointer_up()
+}
+
+// These two take a point in the window, and don't mind what's there.
+pub fn tap_at(tab: BrowserTab, x: F64, y: F64) {
+  body = tab.bounding_box(css("body"))
+  tab.finger_down(css("body"), x - body.x, y - body.y)
+  tab.finger_up()
+}
+
+pub fn move_mouse_to(tab: BrowserTab, x: F64, y: F64) {
+  body = tab.bounding_box(css("body"))
+  tab.point_at(css("body"), x - body.x, y - body.y)
+}
+
+pub fn tap_dot(tab: BrowserTab, index: Int, place: Int) {
+  (x, y) = dot_position(tab, index, place)
+  tab.finger_down(css("#chart"), x, y)
+  tab.finger_up()
+}
+
+// Scrolls as far as it can toward having this many pixels of the page above the window.
+pub fn scroll_to(tab: BrowserTab, top: F64) {
+  move_mouse_to(tab, 2.0, 2.0)
+  tab.scroll_by(css("body"), 0.0, top + tab.bounding_box(css("body")).y)
+}
+
+pub fn open_touch_screen(width: Int, height: Int) -> BrowserTab {
+  tab = open_blank_tab()
+  tab.add_touch_screen()
+  tab.resize(width, height)
+  tab.visit("/")
+  tab
 }
 
 pub fn send_coupon(tab: BrowserTab, who: Str) {

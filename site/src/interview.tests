@@ -1,8 +1,8 @@
-import test_tabs { BrowserTab, css, open_blank_tab, open_tab, wait }
+import test_tabs { BoundingBox, BrowserTab, css, open_blank_tab, open_tab, wait }
 import ./day { Day }
 import ./reading {
-  dot_position, open_touch_screen, point_at_dot, printed_rows, scroll_to, send_coupon, tap_at,
-  tap_dot,
+  dot_position, move_mouse_to, open_touch_screen, point_at_dot, printed_rows, scroll_to,
+  send_coupon, tap_at, tap_dot,
 }
 
 with test_tabs
@@ -135,12 +135,15 @@ fn open_tablet(motions: [Str]) -> BrowserTab {
   tab
 }
 
-// Taps the middle of where a part of the quote covers a control.
-fn tap_over(tab: BrowserTab, part: Str, control: Str) {
-  (a, b) = (tab.bounding_box(part), tab.bounding_box(control))
+fn middle_of_overlap(a: BoundingBox, b: BoundingBox) -> (F64, F64) {
   expect a.overlaps(b)
   x = (max(a.x, b.x) + min(a.x + a.width, b.x + b.width)) / 2.0
   y = (max(a.y, b.y) + min(a.y + a.height, b.y + b.height)) / 2.0
+  (x, y)
+}
+
+fn tap_over(tab: BrowserTab, part: Str, control: Str) {
+  (x, y) = middle_of_overlap(tab.bounding_box(part), tab.bounding_box(control))
   tap_at(tab, x, y)
 }
 
@@ -162,4 +165,86 @@ test "a tap on Rita's portrait puts it away, and carries no motion" {
   tap_over(tab, css("#interview svg"), css(".motion", showing: "Strong tea"))
   expect tab.count(css("#interview, .motion :checked")) == 0
   expect tab.has_text(css("figcaption"), "Our picture.")
+}
+
+type Way = finger | mouse | keys
+
+fn open_quote(tab: BrowserTab, way: Way, index: Int, place: Int) {
+  if way == :finger { tap_dot(tab, index, place) } else { point_at_dot(tab, index, place) }
+  if way == :keys {
+    for key in ["down", "up"] { tab.press_in(css("#chart"), key) }
+  }
+
+  expect tab.has_text(css(".particulars"), "Attempt {index + 1}")
+}
+
+// A mouse is left out where it would move the quote before it could press it: over the dots, or
+// when the quote is following it.
+test "however a quote came up, a press on it puts it away and works nothing that it hides" {
+  set_time_limit(240s)
+  (opened_by, pressed_by): (Way, Way) = each(
+    (:finger, :finger),
+    (:mouse, :finger),
+    (:keys, :finger),
+    (:finger, :mouse),
+    (:keys, :mouse),
+  )
+  tab = open_tablet(["Strong tea"])
+  news = css(".dateline, figcaption, .minutes, dialog")
+  before = tab.texts(news)
+  controls = css(if pressed_by == :finger { "button, label, #chart" } else { "button, label" })
+
+  // Between them, these quotes cover the motions, "Stop press", the switch and the tabs.
+  for (height, top, index, place) in [
+    (820, 200.0, 19, 0), (820, 200.0, 92, 39), (450, 0.0, 1, 20),
+  ] {
+    tab.resize(1180, height)
+    scroll_to(tab, top)
+    var presses = 0
+    for control in tab.bounding_boxes(controls) {
+      if not tab.is_visible(css("#interview")) { open_quote(tab, opened_by, index, place) }
+      (card, last_line) =
+        (tab.bounding_box(css("#interview")), tab.bounding_box(css(".particulars")))
+      above_button = BoundingBox { ..card, height: last_line.y + last_line.height - card.y }
+      if not above_button.overlaps(control) { continue }
+
+      (x, y) = middle_of_overlap(above_button, control)
+      if pressed_by == :finger {
+        tap_at(tab, x, y)
+      } else {
+        move_mouse_to(tab, x, y)
+        tab.pointer_down()
+        tab.pointer_up()
+      }
+
+      presses += 1
+      expect tab.count(css("#interview")) == 0 and tab.texts(news) == before
+    }
+
+    expect presses > 0
+    tab.tap(css(".dateline"))
+  }
+}
+
+test "however a quote came up, a mouse reaches the dot under it, and can replay that row" {
+  set_time_limit(120s)
+  tab = open_touch_screen(1180, 820)
+  open_quote(tab, each(Way.all), 19, 20)
+  (chart, (x, y)) = (tab.bounding_box(css("#chart")), dot_position(tab, 39, 22))
+  dot = BoundingBox { x: chart.x + x, y: chart.y + y, width: 1.0, height: 1.0 }
+  expect tab.bounding_box(css("#interview")).overlaps(dot)
+
+  point_at_dot(tab, 39, 22)
+  expect tab.has_text(css(".particulars"), "Attempt 40:")
+  expect tab.has_text(css("#interview h3"), name_of(Day(1974).attempts[39].line_up[22]))
+  tab.pointer_down()
+  tab.pointer_up()
+  expect tab.texts(css("dialog h2")) == ["Attempt 40"]
+}
+
+test "a tapped quote's button takes a click from the mouse too" {
+  tab = open_touch_screen(1180, 820)
+  tap_dot(tab, 19, 20)
+  tab.click("Replay this row")
+  expect tab.texts(css("dialog h2")) == ["Attempt 20"]
 }

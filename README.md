@@ -4,7 +4,8 @@ The smudged photograph on the front of *The Nether Wallow Bugle* is a chart of 2
 a forty-person carnival dragon between two vans. Each row is an attempt, each dot is a carrier, and
 the fatter the dot, the harder they were squashed.
 
-- **Point at a dot** for that carrier's quote, or tap it, or use the arrow keys on the chart.
+- **Point at a dot** for that carrier's quote, or tap it, or use the arrow keys on the chart. A tap on
+  the quote puts it away.
 - **Click a row,** or press Enter, and it peels off the page and replays from above. You can pause
   it and wind it back. On a touch screen, the quote has a button for this.
 - **Sort the rows** by gap length, speed or who was shouting, or put them back in “Running order”.
@@ -192,6 +193,13 @@ narrow chart, a reading takes two lines.
 - *Proved:* the size of type that's chosen is 10 pixels or more, on any chart from 312 pixels wide.
 - *Only tested,* at 32 widths: that they're drawn at that size, over their columns, with no overlaps.
   The other words are tried at 15 widths, in each order.
+
+**Pressing a quote never works a control that it hides.** A tap on it, other than on its button, puts
+it away and does nothing else. A mouse still reaches the dots under it. Where it sticks out beyond the
+chart, a click puts it away too.
+
+- *Only tested:* for quotes that a finger, the mouse or the keys brought up, over the dots, the motions,
+  “Stop press”, the switch and the tabs.
 
 **An alibi clears the accused.** It's the lowest-numbered attempt in which at least three streaks
 start and the accused isn't flattened, however the rows are sorted. If there's none, it's the first in

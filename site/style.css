@@ -23,7 +23,6 @@ button:not([role="option"]) { font-family: var(--font-heading); font-weight: 700
 button:not(.primary, [role]) { border: 1px solid var(--ink); background: none }
 button:not(.primary, [role]):hover { background: #211d1a1a }
 
-/* The pointer has to reach the dots under a quote. */
 #interview {
   padding: 0.6rem;
   border: 2px solid var(--ink);
@@ -32,5 +31,4 @@ button:not(.primary, [role]):hover { background: #211d1a1a }
   box-shadow: 5px 5px 0 #211d1a59;
   animation: none;
   transition: none;
-  pointer-events: none;
 }

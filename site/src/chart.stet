@@ -23,13 +23,29 @@ fn on_chart(event: PointerEvent) -> Point {
   Point { x: event.x, y: event.y } * (width / event.width)
 }
 
+fn is_over_chart(event: PointerEvent) -> Bool {
+  0.0 <= event.x <= event.width and 0.0 <= event.y <= event.height
+}
+
 fn point(at: Point) { reader.point_at(reader.layout.dot_at(at, reader.rows)) }
 
 fn hover(event: PointerEvent) {
   // The keys can scroll the chart under a resting mouse, which then reports a move.
   if @tool == :keys and event.dx == 0.0 and event.dy == 0.0 { return }
-  @tool = tool_of(event)
-  if @tool == :mouse { point(on_chart(event)) }
+
+  // A mouse only takes over on the chart itself, and not where a quote sticks out beyond it.
+  if event.touch or (@tool != :mouse and not is_over_chart(event)) { return }
+  @tool = :mouse
+  point(on_chart(event))
+}
+
+// A quote that's following the mouse passes its presses on to the chart. Any other stops at the quote.
+fn stops_at_quote(event: PointerEvent) -> Bool { event.touch or @tool != :mouse }
+
+fn click_quote(event: PointerEvent) {
+  if not stops_at_quote(event) { return }
+  event.stop_propagation()
+  reader.point_at(none)
 }
 
 fn click(event: PointerEvent) {
@@ -66,7 +82,7 @@ task keep_dot_in_view {
 task put_quote_away {
   run while reader.pointed is not none
 
-  await Window.wait_for_press_outside("#chart, #interview")
+  await Window.wait_for_press_outside("#chart")
   reader.point_at(none)
 }
 
@@ -78,16 +94,13 @@ pub view Chart() {
     aria-label="The chart. The arrow keys move from dot to dot, and Enter replays a row."
     on.blur={if @tool == :keys { reader.point_at(none) }}
     on.keydown={press_key(event)}
+    on.pointerdown={@tool = tool_of(event)}
+    on.pointermove={hover(event)}
+    on.pointerup={@released_at = on_chart(event)}
+    on.pointerleave={if @tool == :mouse and not event.touch { reader.point_at(none) }}
+    on.click={click(event)}
   >
-    <svg
-      viewBox="0 0 {width} {reader.layout.height()}"
-      role="presentation"
-      on.pointerdown={@tool = tool_of(event)}
-      on.pointermove={hover(event)}
-      on.pointerup={@released_at = on_chart(event)}
-      on.pointerleave={if @tool == :mouse { reader.point_at(none) }}
-      on.click={click(event)}
-    >
+    <svg viewBox="0 0 {width} {reader.layout.height()}" role="presentation">
       <Axes/>
       <g class="dots">
         for index, row in reader.rows key index {
@@ -100,11 +113,18 @@ pub view Chart() {
       if edition.accused.last() is some(bib) { <Accused bib={bib}/> }
       if reader.pointed is some(dot) { <Highlight dot={dot}/> }
     </svg>
-  </div>
-  <div aria-live="polite">
-    if reader.pointed is some(dot) {
-      <Interview key={dot} dot={dot} has_button={@tool == :finger}/>
-    }
+    // The quote is inside the chart, so that a mouse on it still reaches the dots, and nothing else.
+    // It mustn't take the focus, since the keys' quote would go before the press was over.
+    <div
+      aria-live="polite"
+      on.pointerdown={if stops_at_quote(event) { event.stop_propagation() }}
+      on.mousedown={event.prevent_default()}
+      on.click={click_quote(event)}
+    >
+      if reader.pointed is some(dot) {
+        <Interview key={dot} dot={dot} has_button={@tool == :finger}/>
+      }
+    </div>
   </div>
 }
 

@@ -25,6 +25,7 @@ pub view Interview(dot: Dot, has_button: Bool) {
     id="interview"
     anchor={:element("#ring")}
     placement={floating.Placement { align: :center, gap: 16 }}
+    stops_clicks={false}
   >
     <div class="cutting">
       <Portrait bib={bib} squash={squash}/>
@@ -35,7 +36,14 @@ pub view Interview(dot: Dot, has_button: Bool) {
       </div>
       <p class="particulars">"Attempt {reader.number_of(attempt)}: {particulars(attempt)}"</p>
       if has_button {
-        <button class="primary" on.click={reader.replay(dot.index)}>"Replay this row"</button>
+        // A mouse that's on the button isn't pointing at the dots under it.
+        <button
+          class="primary"
+          on.pointermove={event.stop_propagation()}
+          on.click={reader.replay(dot.index)}
+        >
+          "Replay this row"
+        </button>
       }
     </div>
   </floating.Panel>

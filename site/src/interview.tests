@@ -1,8 +1,8 @@
 import test_tabs { BoundingBox, BrowserTab, css, open_blank_tab, open_tab, wait }
 import ./day { Day }
 import ./reading {
-  dot_position, move_mouse_to, open_touch_screen, point_at_dot, printed_rows, scroll_to,
-  send_coupon, tap_at, tap_dot,
+  dot_in_window, dot_position, hover_dot, move_mouse_to, open_touch_screen, point_at_dot,
+  printed_rows, scroll_to, send_coupon, tap_at, tap_dot,
 }
 
 with test_tabs
@@ -128,6 +128,7 @@ test "a press that's dragged off the chart and let go replays nothing" {
 // A tablet held sideways, with Una Doyle named and these motions carried.
 fn open_tablet(motions: [Str]) -> BrowserTab {
   tab = open_touch_screen(1180, 820)
+  tab.set_frame_rate(4)
   send_coupon(tab, "21")
   for motion in motions { tab.tap(motion) }
   wait(1s)
@@ -169,10 +170,12 @@ test "a tap on Rita's portrait puts it away, and carries no motion" {
 
 type Way = finger | mouse | keys
 
+// The keys need the chart to have the focus already, since giving it that would scroll the page.
 fn open_quote(tab: BrowserTab, way: Way, index: Int, place: Int) {
-  if way == :finger { tap_dot(tab, index, place) } else { point_at_dot(tab, index, place) }
+  move_mouse_to(tab, 2.0, 2.0)
+  if way == :finger { tap_dot(tab, index, place) } else { hover_dot(tab, index, place) }
   if way == :keys {
-    for key in ["down", "up"] { tab.press_in(css("#chart"), key) }
+    for key in ["down", "up"] { tab.press(key) }
   }
 
   expect tab.has_text(css(".particulars"), "Attempt {index + 1}")
@@ -196,18 +199,19 @@ test "however a quote came up, a press on it puts it away and works nothing that
 
   // Between them, these quotes cover the motions, "Stop press", the switch and the tabs.
   for (height, top, index, place) in [
-    (820, 200.0, 19, 0), (820, 200.0, 92, 39), (450, 0.0, 1, 20),
+    (820, 200.0, 19, 0), (820, 200.0, 92, 39), (480, 0.0, 1, 20),
   ] {
     tab.resize(1180, height)
+    tab.focus(css("#chart"))
     scroll_to(tab, top)
-    var presses = 0
-    for control in tab.bounding_boxes(controls) {
-      if not tab.is_visible(css("#interview")) { open_quote(tab, opened_by, index, place) }
-      (card, last_line) =
-        (tab.bounding_box(css("#interview")), tab.bounding_box(css(".particulars")))
-      above_button = BoundingBox { ..card, height: last_line.y + last_line.height - card.y }
-      if not above_button.overlaps(control) { continue }
+    open_quote(tab, opened_by, index, place)
+    (card, last_line) = (tab.bounding_box(css("#interview")), tab.bounding_box(css(".particulars")))
+    above_button = BoundingBox { ..card, height: last_line.y + last_line.height - card.y }
+    hidden = tab.bounding_boxes(controls).filter(control => control.overlaps(above_button))
+    expect not hidden.is_empty()
 
+    for i, control in hidden {
+      if i > 0 { open_quote(tab, opened_by, index, place) }
       (x, y) = middle_of_overlap(above_button, control)
       if pressed_by == :finger {
         tap_at(tab, x, y)
@@ -217,21 +221,19 @@ test "however a quote came up, a press on it puts it away and works nothing that
         tab.pointer_up()
       }
 
-      presses += 1
       expect tab.count(css("#interview")) == 0 and tab.texts(news) == before
     }
-
-    expect presses > 0
-    tab.tap(css(".dateline"))
   }
 }
 
 test "however a quote came up, a mouse reaches the dot under it, and can replay that row" {
   set_time_limit(120s)
   tab = open_touch_screen(1180, 820)
+  tab.focus(css("#chart"))
+  scroll_to(tab, 200.0)
   open_quote(tab, each(Way.all), 19, 20)
-  (chart, (x, y)) = (tab.bounding_box(css("#chart")), dot_position(tab, 39, 22))
-  dot = BoundingBox { x: chart.x + x, y: chart.y + y, width: 1.0, height: 1.0 }
+  (x, y) = dot_in_window(tab, 39, 22)
+  dot = BoundingBox { x, y, width: 1.0, height: 1.0 }
   expect tab.bounding_box(css("#interview")).overlaps(dot)
 
   point_at_dot(tab, 39, 22)

@@ -57,16 +57,26 @@ pub fn move_mouse_to(tab: BrowserTab, x: F64, y: F64) {
   tab.point_at(css("body"), x - body.x, y - body.y)
 }
 
-pub fn tap_dot(tab: BrowserTab, index: Int, place: Int) {
-  (x, y) = dot_position(tab, index, place)
-  tab.finger_down(css("#chart"), x, y)
-  tab.finger_up()
+pub fn dot_in_window(tab: BrowserTab, index: Int, place: Int) -> (F64, F64) {
+  (chart, (x, y)) = (tab.bounding_box(css("#chart")), dot_position(tab, index, place))
+  (chart.x + x, chart.y + y)
 }
 
-// Scrolls as far as it can toward having this many pixels of the page above the window.
+// Unlike a step on the chart itself, these two don't scroll it into view first.
+pub fn tap_dot(tab: BrowserTab, index: Int, place: Int) {
+  (x, y) = dot_in_window(tab, index, place)
+  tap_at(tab, x, y)
+}
+
+pub fn hover_dot(tab: BrowserTab, index: Int, place: Int) {
+  (x, y) = dot_in_window(tab, index, place)
+  move_mouse_to(tab, x, y)
+}
+
+// Scrolls until this many pixels of the page are above the window, and leaves the mouse in a corner.
 pub fn scroll_to(tab: BrowserTab, top: F64) {
-  move_mouse_to(tab, 2.0, 2.0)
   tab.scroll_by(css("body"), 0.0, top + tab.bounding_box(css("body")).y)
+  move_mouse_to(tab, 2.0, 2.0)
 }
 
 pub fn open_touch_screen(width: Int, height: Int) -> BrowserTab {

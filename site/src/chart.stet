@@ -94,37 +94,49 @@ pub view Chart() {
     aria-label="The chart. The arrow keys move from dot to dot, and Enter replays a row."
     on.blur={if @tool == :keys { reader.point_at(none) }}
     on.keydown={press_key(event)}
-    on.pointerdown={@tool = tool_of(event)}
-    on.pointermove={hover(event)}
-    on.pointerup={@released_at = on_chart(event)}
-    on.pointerleave={if @tool == :mouse and not event.touch { reader.point_at(none) }}
-    on.click={click(event)}
   >
-    <svg viewBox="0 0 {width} {reader.layout.height()}" role="presentation">
-      <Axes/>
-      <g class="dots">
-        for index, row in reader.rows key index {
-          <DotRow index={index} squashes={row.dots}/>
-        }
-      </g>
-    </svg>
-    // The red ink has a plate of its own, so that moving the pointer doesn't repaint 8,000 dots.
-    <svg class="red-plate" viewBox="0 0 {width} {reader.layout.height()}" aria-hidden="true">
-      if edition.accused.last() is some(bib) { <Accused bib={bib}/> }
-      if reader.pointed is some(dot) { <Highlight dot={dot}/> }
-    </svg>
-    // The quote is inside the chart, so that a mouse on it still reaches the dots, and nothing else.
-    // It mustn't take the focus, since the keys' quote would go before the press was over.
     <div
-      aria-live="polite"
-      on.pointerdown={if stops_at_quote(event) { event.stop_propagation() }}
-      on.mousedown={event.prevent_default()}
-      on.click={click_quote(event)}
+      role="presentation"
+      on.pointerdown={@tool = tool_of(event)}
+      on.pointermove={hover(event)}
+      on.pointerup={@released_at = on_chart(event)}
+      on.pointerleave={if @tool == :mouse and not event.touch { reader.point_at(none) }}
+      on.click={click(event)}
     >
-      if reader.pointed is some(dot) {
-        <Interview key={dot} dot={dot} has_button={@tool == :finger}/>
-      }
+      <Plates/>
+      // The quote is inside the chart, so that a mouse on it reaches the dots, and nothing else.
+      <div aria-live="polite">
+        if reader.pointed is some(dot) { <Quote key={dot} dot={dot}/> }
+      </div>
     </div>
+  </div>
+}
+
+view Plates() {
+  <svg viewBox="0 0 {width} {reader.layout.height()}" role="presentation">
+    <Axes/>
+    <g class="dots">
+      for index, row in reader.rows key index {
+        <DotRow index={index} squashes={row.dots}/>
+      }
+    </g>
+  </svg>
+  // The red ink has a plate of its own, so that moving the pointer doesn't repaint 8,000 dots.
+  <svg class="red-plate" viewBox="0 0 {width} {reader.layout.height()}" aria-hidden="true">
+    if edition.accused.last() is some(bib) { <Accused bib={bib}/> }
+    if reader.pointed is some(dot) { <Highlight dot={dot}/> }
+  </svg>
+}
+
+// A press mustn't move the focus here, or the keys' quote would go before the press was over.
+view Quote(dot: Dot) {
+  <div
+    role="presentation"
+    on.pointerdown={if stops_at_quote(event) { event.stop_propagation() }}
+    on.mousedown={event.prevent_default()}
+    on.click={click_quote(event)}
+  >
+    <Interview dot={dot} has_button={@tool == :finger}/>
   </div>
 }
 

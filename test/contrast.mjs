@@ -115,14 +115,56 @@ async function expectContrast(theme, selector, background, least = 4.5) {
   process.exitCode = 1;
 }
 
+async function click(selector, words) {
+  await inPage((wanted, text) => {
+    [...document.querySelectorAll(wanted)].find(match => match.textContent === text).click();
+  }, selector, words);
+}
+
+const shapes = ":is(text, tspan, path, circle)";
+
+// With somebody accused and a row lit, in an order that has an axis and in the one that has bibs.
+async function checkTheme(forcedColours, scheme) {
+  const theme = `${forcedColours === "active" ? "forced" : "ordinary"} ${scheme}`;
+  await openPaper(forcedColours, scheme);
+  await inPage(() => document.querySelector("#suspect").focus());
+  await send("Input.insertText", { text: "5" });
+  await click("button", "Accuse");
+  await settle(".accused");
+
+  const paper = await paperUnder("#chart");
+  await expectContrast(theme, `.key svg ${shapes}`, await paperUnder(".key svg"));
+  await expectContrast(theme, `#chart ${shapes}`, paper);
+
+  await click("[role=tab]", "Who was shouting");
+  await settle(".bib");
+  await expectContrast(theme, `#chart ${shapes}:not(.shouter)`, paper);
+  await expectContrast(theme, ".shouter", (await inks(".line-up rect", paper))[0]);
+
+  await inPage(() => document.querySelector("#chart").focus());
+  await send("Input.dispatchKeyEvent", { type: "keyDown", key: "ArrowDown" });
+  await settle("#ring");
+  const litRow = `.ribbon ~ ${shapes}`;
+  await expectContrast(theme, litRow, (await inks(".ribbon", paper))[0]);
+
+  // On the ordinary paper, the red ink is 2.9 to 1 against the black.
+  const [dot] = await inks(".dots path", paper);
+  await expectContrast(theme, `.accused circle, ${litRow}`, dot, 2.5);
+  if (forcedColours === "none") {
+    const [red] = await inks(".accused circle", paper);
+    assert.deepEqual([paper, dot, red], [[243, 236, 218], [33, 29, 26], [194, 42, 28]]);
+  }
+}
+
 try {
   const { targetId } = await send("Target.createTarget", { url: "about:blank" });
   ({ sessionId } = await send("Target.attachToTarget", { targetId, flatten: true }));
   const size = { width: 1280, height: 1400, deviceScaleFactor: 1, mobile: false };
   await send("Emulation.setDeviceMetricsOverride", size);
 
-  await openPaper("active", "dark");
-  await expectContrast("forced dark", ".dots path", await paperUnder("#chart"));
+  for (const forcedColours of ["active", "none"]) {
+    for (const scheme of ["dark", "light"]) await checkTheme(forcedColours, scheme);
+  }
 } finally {
   chromium.kill();
   await exited;

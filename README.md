@@ -19,7 +19,7 @@ Everybody starts with the same paper, and nothing is saved.
 
     stet run --watch    # serves the page
     stet prove          # proves the claims
-    stet test           # runs the tests, which need Node 22.15 or later, and Chromium
+    stet test --scripts # runs the tests, which need Node 22.15 or later, and Chromium
 
 It's written in Stet, whose pages are experimental. It has only been tried in Chromium.
 
@@ -193,6 +193,13 @@ narrow chart, a reading takes two lines.
 - *Proved:* the size of type that's chosen is 10 pixels or more, on any chart from 312 pixels wide.
 - *Only tested,* at 32 widths: that they're drawn at that size, over their columns, with no overlaps.
   The other words are tried at 15 widths, in each order.
+
+**The chart can be read in a high-contrast theme,** dark or light. Every dot and word of the chart and
+its key has a contrast of at least 4.5 to 1. They take the theme's own ink, but the bibs, the accused's
+dots and the lit row stay red, which is paler on a dark theme.
+
+- *Only tested,* by test/contrast.mjs: in Chromium's own dark and light forced colours, and on the
+  ordinary paper. A theme with a mid-toned background could leave the red short.
 
 **Pressing a quote never works a control that it hides.** A tap on it, other than on its button, puts
 it away and does nothing else. A mouse still reaches the dots under it. Where it sticks out beyond the

@@ -15,6 +15,16 @@
     "Roboto Condensed", sans-serif-condensed, sans-serif;
 }
 
+/* A high-contrast theme repaints the paper, but not an SVG's inks or the chosen tab's. Pictures with a
+   background of their own, such as the portraits and the street, keep theirs. */
+@media (forced-colors: active) {
+  .plate, .key svg, .orders { --ink: CanvasText; --faded-ink: CanvasText; --newsprint: Canvas; --fresh-paper: Canvas }
+}
+
+@media (forced-colors: active) and (prefers-color-scheme: dark) {
+  .plate { --red: #ff6b5e }
+}
+
 body { background: #3d3631; color: var(--ink); font-size: 1rem; line-height: 1.35 }
 h1, h2, h3, p, figure, blockquote { margin: 0 }
 h1, h2, h3 { font-family: var(--font-heading); font-weight: 700; line-height: 1; text-transform: uppercase }

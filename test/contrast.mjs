@@ -87,8 +87,9 @@ async function paperUnder(selector) {
 // The colour that each match is drawn in, laid over this background.
 async function inks(selector, background) {
   const paints = await inPage(wanted => [...document.querySelectorAll(wanted)].map(shape => {
-    const { fill, stroke, opacity } = getComputedStyle(shape);
-    return [shape.matches("#ring, .leader") ? stroke : fill, Number(opacity)];
+    const { backgroundColor, fill, stroke, opacity } = getComputedStyle(shape);
+    const isLine = shape.matches("#ring, .leader");
+    return [shape instanceof HTMLElement ? backgroundColor : isLine ? stroke : fill, Number(opacity)];
   }), selector);
   assert(paints.length > 0, `nothing matches ${selector}`);
   return paints.map(([paint, opacity]) => {
@@ -130,11 +131,13 @@ async function checkTheme(forcedColours, scheme) {
   await inPage(() => document.querySelector("#suspect").focus());
   await send("Input.insertText", { text: "5" });
   await click("button", "Accuse");
+  await inPage(() => document.activeElement.blur());
   await settle(".accused");
 
   const paper = await paperUnder("#chart");
   await expectContrast(theme, `.key svg ${shapes}`, await paperUnder(".key svg"));
   await expectContrast(theme, `#chart ${shapes}`, paper);
+  await expectContrast(theme, "[role=tab][aria-selected=true]", paper);
 
   await click("[role=tab]", "Who was shouting");
   await settle(".bib");

@@ -113,7 +113,7 @@ pub view Chart() {
 }
 
 view Plates() {
-  <svg viewBox="0 0 {width} {reader.layout.height()}" role="presentation">
+  <svg class="plate" viewBox="0 0 {width} {reader.layout.height()}" role="presentation">
     <Axes/>
     <g class="dots">
       for index, row in reader.rows key index {
@@ -122,7 +122,7 @@ view Plates() {
     </g>
   </svg>
   // The red ink has a plate of its own, so that moving the pointer doesn't repaint 8,000 dots.
-  <svg class="red-plate" viewBox="0 0 {width} {reader.layout.height()}" aria-hidden="true">
+  <svg class="plate red-plate" viewBox="0 0 {width} {reader.layout.height()}" aria-hidden="true">
     if edition.accused.last() is some(bib) { <Accused bib={bib}/> }
     if reader.pointed is some(dot) { <Highlight dot={dot}/> }
   </svg>

@@ -250,3 +250,37 @@ test "a tapped quote's button takes a click from the mouse too" {
   tab.click("Replay this row")
   expect tab.texts(css("dialog h2")) == ["Attempt 20"]
 }
+
+// Scrolls until this dot is that far down the window, or as near to that as the page goes.
+fn scroll_dot_to(tab: BrowserTab, index: Int, place: Int, y: F64) {
+  scroll_to(tab, dot_in_window(tab, index, place).1 - tab.bounding_box(css("body")).y - y)
+}
+
+fn is_inside(inner: BoundingBox, outer: BoundingBox) -> Bool {
+  outer.x <= inner.x
+    and inner.x + inner.width <= outer.x + outer.width
+    and outer.y <= inner.y
+    and inner.y + inner.height <= outer.y + outer.height
+}
+
+fn check_quote_fits(tab: BrowserTab, width: Int, height: Int) {
+  card = tab.bounding_box(css("#interview"))
+  expect is_inside(card, BoundingBox { x: 0.0, y: 0.0, width: F64(width), height: F64(height) })
+  for part in tab.bounding_boxes(css("#interview :is(svg, h3, p, blockquote, button)")) {
+    expect is_inside(part, card)
+  }
+}
+
+test "on a phone held sideways, the whole quote shows, and its button replays the row" {
+  set_time_limit(120s)
+  (width, height, number, place, name) =
+    each((844, 340, 100, 20, "Iris Wimbush"), (740, 300, 200, 39, "Len Gudgeon"))
+  tab = open_touch_screen(width, height)
+  scroll_dot_to(tab, number - 1, place, F64(height / 2))
+  tap_dot(tab, number - 1, place)
+  expect tab.has_text(css("#interview h3"), name)
+  check_quote_fits(tab, width, height)
+
+  tap_over(tab, "Replay this row", css("#interview"))
+  expect tab.texts(css("dialog h2")) == ["Attempt {number}"]
+}

@@ -1,3 +1,4 @@
+import random
 import test_tabs { BoundingBox, BrowserTab, css, open_blank_tab, open_tab, wait }
 import ./day { Day }
 import ./reading {
@@ -175,7 +176,7 @@ fn open_quote(tab: BrowserTab, way: Way, index: Int, place: Int) {
   move_mouse_to(tab, 2.0, 2.0)
   if way == :finger { tap_dot(tab, index, place) } else { hover_dot(tab, index, place) }
   if way == :keys {
-    for key in ["down", "up"] { tab.press(key) }
+    for key in if index == 0 { ["down", "up"] } else { ["up", "down"] } { tab.press(key) }
   }
 
   expect tab.has_text(css(".particulars"), "Attempt {index + 1}")
@@ -283,4 +284,43 @@ test "on a phone held sideways, the whole quote shows, and its button replays th
 
   tap_over(tab, "Replay this row", css("#interview"))
   expect tab.texts(css("dialog h2")) == ["Attempt {number}"]
+}
+
+// The longest quote of the first two years is in column 23 of 1975's attempt 71.
+fn check_window(tab: BrowserTab, way: Way, width: Int, height: Int, y: Int) {
+  tab.resize(width, height)
+  for (index, place) in [(70, 22), (0, 0), (199, 39)] {
+    tab.focus(css("#chart"))
+    scroll_dot_to(tab, index, place, F64(y))
+    if dot_in_window(tab, index, place).1 >= F64(height) { continue }
+    open_quote(tab, way, index, place)
+    check_quote_fits(tab, width, height)
+    tab.press("escape")
+  }
+}
+
+fn open_1975(width: Int, height: Int) -> BrowserTab {
+  tab = open_touch_screen(width, height)
+  tab.set_frame_rate(4)
+  send_coupon(tab, "21")
+  tab.click("Read next year’s paper")
+  tab
+}
+
+test "in the smallest window, a quote fits wherever its dot is and however it came up" {
+  set_time_limit(240s)
+  (tab, way) = (open_1975(360, 300), each(Way.all))
+  for y in [3, 75, 140, 160, 225, 297] { check_window(tab, way, 360, 300, y) }
+}
+
+test "a tapped quote fits in any window from 360 by 300" {
+  set_time_limit(240s)
+  tab = open_1975(1280, 800)
+  var rng = random.new(4)
+  for tallest in [330, 400, 500, 1100] {
+    for _ in 0..4 {
+      (width, height) = (rng.between(360, 1400), rng.between(300, tallest))
+      check_window(tab, :finger, width, height, rng.between(3, height - 3))
+    }
+  }
 }

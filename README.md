@@ -21,7 +21,8 @@ Everybody starts with the same paper, and nothing is saved.
     stet prove          # proves the claims
     stet test --scripts # runs the tests, which need Node 22.15 or later, and Chromium
 
-It's written in Stet, whose pages are experimental. It has only been tried in Chromium.
+It's written in Stet, whose pages are experimental. It has only been tried in Chromium. The layout has
+two limits: pinched in, a quote may need panning, and enlarged type may not fit a window 360 wide.
 
 ## How the dragon works
 
@@ -207,6 +208,12 @@ chart, a click puts it away too.
 
 - *Only tested:* for quotes that a finger, the mouse or the keys brought up, over the dots, the motions,
   “Stop press”, the switch and the tabs.
+
+**A quote opens wholly on the screen,** with its words and its button inside the card, in any window
+from 360 pixels wide and 300 high. It covers its dot if it must.
+
+- *Only tested:* for the chart's corners and the longest quote of two years, in the smallest window and
+  in random ones.
 
 **An alibi clears the accused.** It's the lowest-numbered attempt in which at least three streaks
 start and the accused isn't flattened, however the rows are sorted. If there's none, it's the first in

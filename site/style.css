@@ -42,3 +42,8 @@ button:not(.primary, [role]):hover { background: #211d1a1a }
   animation: none;
   transition: none;
 }
+
+/* With too little room on either side of its dot, the panel would shrink and let its words spill out.
+   Instead it keeps its height, 5 pixels clear of the window's edges, and covers the dot. */
+#interview { max-height: calc(100dvh - 10px) !important; overflow-y: auto }
+#interview[data-side="bottom"] { translate: 0 min(0px, var(--available-height) - 100%) }

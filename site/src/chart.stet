@@ -39,7 +39,8 @@ fn hover(event: PointerEvent) {
   point(on_chart(event))
 }
 
-// A quote that's following the mouse passes its presses on to the chart. Any other stops at the quote.
+// A quote that's following the mouse passes its presses on to the chart. Any other stops at the
+// quote.
 fn stops_at_quote(event: PointerEvent) -> Bool { event.touch or @tool != :mouse }
 
 fn click_quote(event: PointerEvent) {
@@ -121,6 +122,7 @@ view Plates() {
       }
     </g>
   </svg>
+
   // The red ink has a plate of its own, so that moving the pointer doesn't repaint 8,000 dots.
   <svg class="plate red-plate" viewBox="0 0 {width} {reader.layout.height()}" aria-hidden="true">
     if edition.accused.last() is some(bib) { <Accused bib={bib}/> }

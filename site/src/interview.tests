@@ -2,8 +2,8 @@ import random
 import test_tabs { BoundingBox, BrowserTab, css, open_blank_tab, open_tab, wait }
 import ./day { Day }
 import ./reading {
-  dot_in_window, dot_position, hover_dot, move_mouse_to, open_touch_screen, point_at_dot,
-  printed_rows, scroll_to, send_coupon, tap_at, tap_dot,
+  dot_in_window, dot_position, hover_dot, move_mouse_to, numbers_at, numbers_in, open_touch_screen,
+  point_at_dot, printed_row, printed_rows, scroll_to, send_coupon, tap_at, tap_dot,
 }
 
 with test_tabs
@@ -323,4 +323,25 @@ test "a tapped quote fits in any window from 360 by 300" {
       check_window(tab, :finger, width, height, rng.between(3, height - 3))
     }
   }
+}
+
+// The number of the attempt whose row is lit, which has to be the one that's quoted.
+fn lit_attempt(tab: BrowserTab) -> Int {
+  quoted = numbers_in(tab.texts(css(".particulars"))[0].replace(":", " "))[0]
+  number = quoted.to_int() else panic("an attempt has a number")
+  expect numbers_at(tab, "#ring", "cy") == [printed_row(tab, number - 1).y]
+  number
+}
+
+test "after the wheel has turned under a resting mouse, a click replays the row that's lit" {
+  tab = open_tab("/")
+  tab.resize(1280, 720)
+  hover_dot(tab, 40, 10)
+  expect lit_attempt(tab) == 41
+  tab.scroll_by(css("body"), 0.0, 100.0)
+  wait(1s)
+  number = lit_attempt(tab)
+  tab.pointer_down()
+  tab.pointer_up()
+  expect tab.texts(css("dialog h2")) == ["Attempt {number}"]
 }

@@ -73,7 +73,8 @@ pub fn hover_dot(tab: BrowserTab, index: Int, place: Int) {
   move_mouse_to(tab, x, y)
 }
 
-// Scrolls until this many pixels of the page are above the window, and leaves the mouse in a corner.
+// Scrolls until this many pixels of the page are above the window, and leaves the mouse in a
+// corner.
 pub fn scroll_to(tab: BrowserTab, top: F64) {
   tab.scroll_by(css("body"), 0.0, top + tab.bounding_box(css("body")).y)
   move_mouse_to(tab, 2.0, 2.0)

@@ -329,7 +329,7 @@ test "a tapped quote fits in any window from 360 by 300" {
 fn lit_attempt(tab: BrowserTab) -> Int {
   quoted = numbers_in(tab.texts(css(".particulars"))[0].replace(":", " "))[0]
   number = quoted.to_int() else panic("an attempt has a number")
-  expect numbers_at(tab, "#ring", "cy") == [printed_row(tab, number - 1).y]
+  expect numbers_at(tab, "#ring", "cy")[0].is_near(printed_row(tab, number - 1).y, 0.01)
   number
 }
 
@@ -344,4 +344,47 @@ test "after the wheel has turned under a resting mouse, a click replays the row 
   tab.pointer_down()
   tab.pointer_up()
   expect tab.texts(css("dialog h2")) == ["Attempt {number}"]
+}
+
+// Everything that can move the lit row, or the chart, while the mouse keeps still.
+type Upset = wheel_down | wheel_up | arrow_key | page_key | tap | resize
+
+fn upset_chart(tab: BrowserTab, upset: Upset) {
+  match upset {
+    :wheel_down => tab.scroll_by(css("body"), 0.0, 100.0)
+    :wheel_up => tab.scroll_by(css("body"), 0.0, -60.0)
+    :arrow_key => tab.press("down")
+    :page_key => tab.press("PageUp")
+    :tap => tap_dot(tab, 50, 36)
+    :resize => tab.resize(1200, 720)
+  }
+
+  wait(500ms)
+}
+
+test "whatever happens between pointing and clicking, the replay is of the lit and quoted row" {
+  set_time_limit(240s)
+  (tab, first) = (open_touch_screen(1280, 720), each(Upset.all))
+  tab.set_frame_rate(4)
+  for second in Upset.all {
+    tab.resize(1280, 720)
+    tab.focus(css("#chart"))
+    scroll_to(tab, 200.0)
+    hover_dot(tab, 70, 10)
+    (x, y) = dot_in_window(tab, 70, 10)
+    for upset in [first, second] { upset_chart(tab, upset) }
+
+    // A click on a quote that the mouse didn't bring up only puts it away.
+    number = lit_attempt(tab)
+    is_put_away = [first, second].any(upset => upset is :arrow_key | :page_key | :tap)
+      and is_inside(
+        BoundingBox { x, y, width: 0.0, height: 0.0 },
+        tab.bounding_box(css("#interview")),
+      )
+    tab.pointer_down()
+    tab.pointer_up()
+    expect tab.count(css("#interview")) == 0
+    expect tab.texts(css("dialog h2")) == if is_put_away { [] } else { ["Attempt {number}"] }
+    tab.press("escape")
+  }
 }

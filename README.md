@@ -209,6 +209,12 @@ chart, a click puts it away too.
 - *Only tested:* for quotes that a finger, the mouse or the keys brought up, over the dots, the motions,
   “Stop press”, the switch and the tabs.
 
+**A click replays the row that's lit and quoted,** even if the keys or a finger chose it. With none lit,
+it replays the row under the pointer. When the page scrolls under a resting mouse, its quote follows it
+to the new row.
+
+- *Only tested:* after each pair of a scroll, a key, a tap and a resize.
+
 **A quote opens wholly on the screen,** with its words and its button inside the card, in any window
 from 360 pixels wide and 300 high. It covers its dot if it must.
 

@@ -1,4 +1,5 @@
 // The halftone itself, which can be explored by mouse, finger or keys.
+import page
 import ./axes { Axes }
 import ./crew { Bib }
 import ./edition
@@ -11,6 +12,9 @@ import ./reader
 type Tool = mouse | finger | keys
 
 var tool = Tool.mouse
+
+// Where in the window the mouse last pointed.
+var mouse_at = Point {}
 
 // A click's own position is rounded to a whole pixel, which can be in the next row.
 var released_at: Point? = none
@@ -36,6 +40,7 @@ fn hover(event: PointerEvent) {
   // A mouse only takes over on the chart itself, and not where a quote sticks out beyond it.
   if event.touch or (@tool != :mouse and not is_over_chart(event)) { return }
   @tool = :mouse
+  @mouse_at = Point { x: event.client_x, y: event.client_y }
   point(on_chart(event))
 }
 
@@ -50,7 +55,10 @@ fn click_quote(event: PointerEvent) {
 }
 
 fn click(event: PointerEvent) {
-  point(@released_at.take() else on_chart(event))
+  at = @released_at.take() else on_chart(event)
+
+  // The mouse replays the row that's lit, even if the keys or a finger have since chosen another.
+  if @tool != :mouse or reader.pointed is none { point(at) }
   if @tool == :mouse { reader.replay_pointed() }
 }
 
@@ -78,6 +86,18 @@ task keep_dot_in_view {
 
   await next_draw()
   Window.scroll_into_view("ring")
+}
+
+// A resting mouse reports no move when the chart is scrolled under it.
+task follow_scroll {
+  run while @tool == :mouse and reader.pointed is not none
+
+  loop {
+    await Window.wait_for(["scroll"])
+    if page.rect("#chart") is some(chart) {
+      point((@mouse_at - Point { x: chart.x, y: chart.y }) * (width / chart.width))
+    }
+  }
 }
 
 task put_quote_away {

@@ -388,3 +388,20 @@ test "whatever happens between pointing and clicking, the replay is of the lit a
     tab.press("escape")
   }
 }
+
+test "the lit row follows a resting mouse through a scroll, and a click needs no row to be lit" {
+  tab = open_tab("/")
+  tab.resize(1280, 720)
+  tab.focus(css("#chart"))
+  scroll_to(tab, 0.0)
+  hover_dot(tab, 40, 10)
+  tab.scroll_by(css("body"), 0.0, 100.0)
+  wait(1s)
+  expect lit_attempt(tab) == 69
+
+  tab.press("escape")
+  expect tab.count(css("#interview")) == 0
+  tab.pointer_down()
+  tab.pointer_up()
+  expect tab.texts(css("dialog h2")) == ["Attempt 69"]
+}

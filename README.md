@@ -17,9 +17,9 @@ the fatter the dot, the harder they were squashed.
 
 Everybody starts with the same paper, and nothing is saved.
 
-    stet run --watch    # serves the page
-    stet prove          # proves the claims
-    stet test --scripts # runs the tests, which need Node 22.15 or later, and Chromium
+    stet run --watch       # serves the page
+    stet prove             # proves the claims
+    stet test --scripts    # runs the tests, which need Node 22.15 or later, and Chromium
 
 It's written in Stet, whose pages are experimental. It has only been tried in Chromium. The layout has
 two limits: pinched in, a quote may need panning, and enlarged type may not fit a window 360 wide.
@@ -203,8 +203,8 @@ dots and the lit row stay red, which is paler on a dark theme.
   ordinary paper. A theme with a mid-toned background could leave the red short.
 
 **Pressing a quote never works a control that it hides.** A tap on it, other than on its button, puts
-it away and does nothing else. A mouse still reaches the dots under it. Where it sticks out beyond the
-chart, a click puts it away too.
+it away and does nothing else. So does a click on a quote that a finger or the keys brought up. A mouse
+that moves still reaches the dots under a quote, and its own quote goes as soon as it leaves the chart.
 
 - *Only tested:* for quotes that a finger, the mouse or the keys brought up, over the dots, the motions,
   “Stop press”, the switch and the tabs.

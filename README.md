@@ -34,7 +34,8 @@ at a flattened dot that's fatter than the one on its left.
 The brief leaves some things open, and these were decided here. A column is a place in the dragon,
 and each of the five shouters lines the crew up differently, which is why only one order exposes the
 dawdler. Other carriers are late now and then, as false trails. A marching band slows the message
-and sets the pace, which gives the other pictures their shapes.
+and sets the pace, which gives the other pictures their shapes. In about one year in 300, pile-ups
+line up by chance into a short stripe in the running order, where no bib is printed over it.
 
 Not every replay reaches the fruit. Only carriers upset crates, so the head may hang over one that
 stays up.

@@ -21,26 +21,35 @@ fn stripe_starts(block: [Attempt]) -> List<Int> {
     .map(place => Int(block[0].line_up[place]))
 }
 
-fn check_stripes(year: Int) {
+// Returns how many stray stripes there are in the running order, cut into five like the blocks.
+fn check_stripes(year: Int) -> Int {
   attempts = Day(year).attempts
   runs = Shouter.all.map(shouter => turns_of(shouter, attempts))
   starts = runs.map(run => stripe_starts(run.map(index => attempts[index])))
   in_all = starts[0].filter(bib => starts.all(block => block.has(bib)))
   expect in_all == [dawdler_of(attempts)]
 
-  // The first picture gives nothing away.
-  for block in attempts.chunks(40) { expect stripe_starts(block).is_empty() }
+  // The first picture prints no bibs, and has no stripe that runs all the way down.
+  strays = attempts.chunks(40).map(block => stripe_starts(block).map(bib => block[0].place_of(bib)))
+  expect not strays[0].any(place => strays.all(places => places.has(place)))
+  strays.sum(places => places.size)
 }
 
 test "year after year, only the dawdler starts a solid stripe for every shouter" {
-  check_stripes(each(1974..2004))
+  expect check_stripes(each(1974..2004)) == 0
 }
 
 // Left in place, last year's dawdler would bring a whole column beside the dawdler's up to 4.495.
-test "the dawdler's edge isn't lost when the radii are rounded" { check_stripes(each(2131, 4413)) }
+test "the dawdler's edge isn't lost when the radii are rounded" {
+  expect check_stripes(each(2131, 4413)) == 0
+}
 
 test "in any other year too, only the dawdler starts a solid stripe for every shouter" (year: Int) {
-  check_stripes(year)
+  _ = check_stripes(year)
+}
+
+test "pile-ups can line up by chance in the running order, and the puzzle is still fair" {
+  expect check_stripes(each(2360, 42_116)) == 1
 }
 
 test "the rows are laid out from top to bottom in the order that they're ranked" (

@@ -63,6 +63,43 @@ test "a wrong name gets a correction, red dots and an alibi" {
   expect tag[..2] == pam[..2]
 }
 
+test "a second wrong name takes over the correction and the red dots" {
+  tab = open_tab("/")
+  for who in ["16", "5"] { send_coupon(tab, who) }
+  expect tab.texts(css(".verdict")) == [
+    "Enid Okafor, now marked in red, starts a streak in 1 of the 200 rows. "
+      + "The Bugle apologises, and has sent round some fruit.",
+  ]
+  expect tab.count(css(".accused circle")) == 200
+  for i, attempt in Day(1974).attempts {
+    expect tab.attribute(css(".accused :nth-child({i + 1})"), "cx")
+      == "{attempt.place_of(5) * 18 + 9}"
+  }
+}
+
+test "a correction suggests asking who was shouting, until the rows are sorted that way" {
+  tab = open_tab("/")
+  for who in ["16", "5"] { send_coupon(tab, who) }
+  expect tab.is_visible("A source suggests asking who was shouting.")
+  tab.click("Who was shouting")
+  expect tab.is_visible("Correction")
+  expect not tab.is_visible("A source suggests asking who was shouting.")
+}
+
+test "each year's dawdler has their own confession" {
+  set_time_limit(120s)
+  tab = open_tab("/")
+  for (who, confession) in [
+    ("Una", "“Pass it on? I thought it was in confidence.”"),
+    ("Jan", "“Sorry, what? Oh! STOP!”"),
+    ("Len", "“I was brought up not to interrupt.”"),
+  ] {
+    send_coupon(tab, who)
+    expect tab.texts(css(".mugshot p")) == [confession]
+    tab.click("Read next year’s paper")
+  }
+}
+
 test "the red dots stay on their rows when those are sorted" {
   set_time_limit(120s)
   tab = open_tab("/")
@@ -263,4 +300,17 @@ test "in 1984 Horace has moved, and Jan's stripe has an edge in the Major's bloc
   // A dot that's only just flattened has a radius of 4.04.
   expect printed_rows(tab)[120..160].count(row => row.radii[19] <= 4.04) == 31
   expect tab.texts(css(".story b")) == ["2,461 flattenings", "149 times"]
+}
+
+test "in 1984 Horace starts 160 streaks, and his alibi is one of the Vicar's attempts" {
+  set_time_limit(120s)
+  tab = open_paper(1984)
+  send_coupon(tab, "8")
+  expect tab.has_text(
+    css(".verdict"),
+    "Horace Munn, now marked in red, starts a streak in 160 of the 200 rows.",
+  )
+  tab.click("Watch Horace’s alibi")
+  expect tab.texts(css("dialog h2")) == ["Attempt 96"]
+  expect tab.has_text(css("dialog header p"), "the Vicar shouting")
 }

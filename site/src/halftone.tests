@@ -35,8 +35,9 @@ fn check_stripes(year: Int) -> Int {
   strays.sum(places => places.size)
 }
 
-test "year after year, only the dawdler starts a solid stripe for every shouter" {
-  expect check_stripes(each(1974..2004)) == 0
+test "up to 2359, only the dawdler starts a stripe for every shouter, and the running order has none" {
+  set_time_limit(120s)
+  for year in 1974..=2359 { expect (year, check_stripes(year)) == (year, 0) }
 }
 
 // Left in place, last year's dawdler would bring a whole column beside the dawdler's up to 4.495.

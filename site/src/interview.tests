@@ -12,6 +12,19 @@ test "a carrier is called flattened just when they're counted as flattened" {
   expect condition(500_000) == "Squeezed" and condition(500_001) == "Flattened"
 }
 
+test "a carrier is squeezed from 20 cm, and laminated past 150" {
+  tab = open_tab("/")
+  for (number, column, name, squash) in [
+    (10, 20, "Gita Rao, bib 7", "Nudged by 19 cm"),
+    (76, 38, "Cyril Thrupp, bib 3", "Squeezed by 20 cm"),
+    (64, 25, "Enid Okafor, bib 5", "Flattened by 149 cm"),
+    (162, 31, "Mavis Orme, bib 39", "Laminated by 150 cm"),
+  ] {
+    point_at_dot(tab, number - 1, column - 1)
+    expect tab.texts(css("#interview h3, .squash")) == [name, squash]
+  }
+}
+
 test "pointing at a dot quotes its carrier, however the rows are sorted" {
   set_time_limit(120s)
   tab = open_tab("/")
@@ -55,6 +68,29 @@ test "the arrow keys follow the printed rows and stop at the edges" {
   expect tab.has_text(css(".particulars"), "Attempt {second.number}:")
   expect tab.has_text(css("#interview h3"), name_of(second.line_up[1]))
   tab.press("escape")
+  expect tab.count(css("#interview")) == 0
+}
+
+fn check_len_is_quoted(tab: BrowserTab) {
+  expect tab.texts(css("#interview h3, .squash")) == ["Len Gudgeon, bib 38", "Laminated by 163 cm"]
+  expect tab.has_text(css(".particulars"), "Attempt 21:")
+}
+
+test "Page Down goes twenty rows, Ctrl and Alt go nowhere, Space replays and Tab ends the quote" {
+  tab = open_tab("/")
+  tab.focus(css("#chart"))
+  tab.press("down")
+  for key in ["PageDown", "ctrl+right", "alt+down"] {
+    tab.press(key)
+    check_len_is_quoted(tab)
+  }
+
+  tab.press("space")
+  expect tab.texts(css("dialog h2")) == ["Attempt 21"]
+  tab.press("escape")
+  tab.press("down")
+  check_len_is_quoted(tab)
+  tab.press("tab")
   expect tab.count(css("#interview")) == 0
 }
 
@@ -404,4 +440,21 @@ test "the lit row follows a resting mouse through a scroll, and a click needs no
   tab.pointer_down()
   tab.pointer_up()
   expect tab.texts(css("dialog h2")) == ["Attempt 69"]
+}
+
+test "when the chart scrolls out from under the mouse, the quote goes and a click replays nothing" {
+  tab = open_tab("/")
+  tab.resize(1280, 500)
+  scroll_dot_to(tab, 189, 10, 400.0)
+  expect dot_in_window(tab, 189, 10).1.is_near(400.0, 1.0)
+  hover_dot(tab, 189, 10)
+  expect lit_attempt(tab) == 190 and tab.has_text(css("#interview h3"), "Xavier Potts")
+
+  tab.scroll_by(css("body"), 0.0, 100.0)
+  wait(1s)
+  chart = tab.bounding_box(css("#chart"))
+  expect chart.y + chart.height < 400.0 and tab.count(css("#interview")) == 0
+  tab.pointer_down()
+  tab.pointer_up()
+  expect tab.count(css("dialog, #interview")) == 0
 }

@@ -101,6 +101,17 @@ test "in 1975 the dawdler's motions are for Jan alone, and it takes tea to cure 
   expect has_rosette(tab)
 }
 
+test "in 1984 the prices have moved four lines, and elocution, tea and the vans win the rosette" {
+  set_time_limit(120s)
+  tab = open_paper(1984)
+  for who in ["8", "10"] { send_coupon(tab, who) }
+  expect tab.texts(css(".price")) == ["£3", "£3", "£2", "£6", "£5", "£4"]
+  for motion in ["Elocution lessons", "Strong tea", "Move the vans"] { tab.click(motion) }
+  expect tab.texts(css(".minutes p"))[..3]
+    == ["£1 left", "87 flattenings against 2,461 on the day", "46 dents against 149 on the day"]
+  expect has_rosette(tab)
+}
+
 test "at 1280 by 900, the motions, the minutes and the whole chart can be in view together" {
   tab = open_committee(["Dawdler to the front", "Strong tea", "Move the vans"])
   tab.resize(1280, 900)

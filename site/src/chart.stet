@@ -1,5 +1,4 @@
 // The halftone itself, which can be explored by mouse, finger or keys.
-import page
 import ./axes { Axes }
 import ./crew { Bib }
 import ./edition
@@ -7,6 +6,7 @@ import ./geometry { Point }
 import ./halftone { Dot, column_x, dot_radius, dots_path, margin, width }
 import ./interview { Interview }
 import ./reader
+import ./ruler { on_chart }
 
 // A finger can't hover, so its quote stays up until something else is touched.
 type Tool = mouse | finger | keys
@@ -21,10 +21,6 @@ var released_at: Point? = none
 
 fn tool_of(event: PointerEvent) -> Tool {
   if event.touch { :finger } else { :mouse }
-}
-
-fn on_chart(event: PointerEvent) -> Point {
-  Point { x: event.x, y: event.y } * (width / event.width)
 }
 
 fn is_over_chart(event: PointerEvent) -> Bool {
@@ -94,9 +90,7 @@ task follow_scroll {
 
   loop {
     await Window.wait_for(["scroll"])
-    if page.rect("#chart") is some(chart) {
-      point((@mouse_at - Point { x: chart.x, y: chart.y }) * (width / chart.width))
-    }
+    if ruler.measure() is some(frame) { point(frame.to_chart(@mouse_at)) }
   }
 }
 

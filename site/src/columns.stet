@@ -4,7 +4,7 @@ import ./committee
 import ./crew { name_of }
 import ./edition
 import ./halftone { dot_radius }
-import ./reader
+import ./ruler
 
 pub view Story() {
   live flattenings = committee.flattenings(edition.attempts)
@@ -46,11 +46,7 @@ pub view Key() {
     </p>
     <svg height="38" role="img" aria-label="Dots grow from a squash of 5 cm to one of 300 cm">
       for i, centimetres in [5, 25, 75, 300] key i {
-        <circle
-          cx="{i * 25 + 11}%"
-          cy="10"
-          r={dot_radius(centimetres * centimetre) * reader.scale}
-        />
+        <circle cx="{i * 25 + 11}%" cy="10" r={dot_radius(centimetres * centimetre) * ruler.scale}/>
         <text x="{i * 25 + 11}%" y="34">"{centimetres} cm"</text>
       }
     </svg>

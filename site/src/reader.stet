@@ -1,5 +1,4 @@
 // How the reader is looking at the chart.
-import page
 import ./attempt { Attempt }
 import ./edition
 import ./halftone { Dot, Layout }
@@ -7,20 +6,7 @@ import ./inquiry { row_of }
 import ./lettering { lettering_for }
 import ./motions { Motion }
 import ./orders { Order }
-
-// How many pixels one of the chart's units takes.
-pub var scale = 1.0
-
-task measure_chart {
-  // Sorting changes the page's height, and so does the committee. That can bring in a scroll bar.
-  restart on @order, edition.exposed
-
-  await next_draw()
-  loop {
-    if page.rect("#chart") is some(chart) { @scale = chart.width / halftone.width }
-    await Window.wait_for(["resize"])
-  }
-}
+import ./ruler
 
 var wants_rerun = true
 
@@ -42,7 +28,7 @@ pub fn number_of(attempt: Attempt) -> Text {
 }
 
 pub var order = Order.time
-pub live lettering = lettering_for(@scale)
+pub live lettering = lettering_for(ruler.scale)
 pub live layout = Layout(@attempts, @order, @lettering)
 
 pub var pointed: Dot? = none

@@ -8,21 +8,21 @@ import ./geometry { Point }
 import ./halftone { Dot, dot_radius }
 import ./peel { Blot, Flight }
 import ./reader
+import ./ruler
 
 // Measures the chart and the street as they're drawn now.
 pub fn plan_flight(index: Int) -> Flight? {
-  (chart, street) = (try page.rect("#chart"), try page.rect("#street"))
-  (chart_scale, street_scale) = (chart.width / halftone.width, street.width / wide_shot.width)
-  chart_corner = Point { x: chart.x, y: chart.y }
+  (chart, street) = (try ruler.measure(), try page.rect("#street"))
+  street_scale = street.width / wide_shot.width
   street_edge = Point { x: street.x, y: street.y + street.height / 2.0 }
   attempt = reader.attempts[index]
 
   var flight = Flight { from: [], to: [] }
   for place, spot in pose(attempt, first_frame(attempt)) {
     radius = dot_radius(reader.rows[index].dots[place])
-    printed = reader.layout.centre(Dot { index, place }) * chart_scale
+    printed = chart.to_window(reader.layout.centre(Dot { index, place }))
     filmed = (spot.point() - wide_shot.left_edge()) * street_scale
-    flight.from.push(Blot { centre: chart_corner + printed, radius: radius * chart_scale })
+    flight.from.push(Blot { centre: printed, radius: radius * chart.scale() })
     flight.to.push(Blot { centre: street_edge + filmed, radius: radius * dot_scale * street_scale })
   }
 

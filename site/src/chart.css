@@ -4,7 +4,6 @@ svg { display: block; width: 100%; overflow: visible; fill: var(--ink) }
   .dots path, .accused circle { transition: translate 0.8s cubic-bezier(0.6, 0, 0.25, 1) }
 }
 
-#chart { position: relative; cursor: crosshair; user-select: none; -webkit-tap-highlight-color: transparent }
 .red-plate { position: absolute; inset: 0; fill: var(--red); pointer-events: none; will-change: transform }
 .ribbon { fill: var(--fresh-paper); opacity: 0.92 }
 #ring { fill: none; stroke: var(--red); stroke-width: 2; scroll-margin: 2rem }

@@ -3,4 +3,4 @@ h3 { font-size: 1.1rem }
 .squash { color: var(--red); font: 700 0.9rem/1.4 var(--font-heading) }
 blockquote { padding: 0; border: 0; color: inherit; font-size: 1.02rem; font-style: italic; line-height: 1.2 }
 .particulars { grid-column: 1 / -1; padding-top: 0.3rem; border-top: 1px solid; font: 0.85rem var(--font-heading) }
-button { grid-column: 1 / -1 }
+.cutting > :global(button) { grid-column: 1 / -1 }

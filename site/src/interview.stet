@@ -1,5 +1,4 @@
 // The cutting that appears beside a dot, with its carrier's portrait and quote.
-import widgets/floating
 import ./attempt { centimetre, is_flattened }
 import ./crew { name_of }
 import ./halftone { Dot }
@@ -16,35 +15,20 @@ fn condition(squash: Int) -> Str {
   }
 }
 
-pub view Interview(dot: Dot, has_button: Bool) {
+// The children go at the cutting's foot.
+pub view Interview(dot: Dot, children: view()) {
   attempt = reader.attempts[dot.index]
   bib = attempt.line_up[dot.place]
   squash = reader.rows[dot.index].dots[dot.place]
 
-  <floating.Panel
-    id="interview"
-    anchor={:element("#ring")}
-    placement={floating.Placement { align: :center, gap: 16 }}
-    stops_clicks={false}
-  >
-    <div class="cutting">
-      <Portrait bib={bib} squash={squash}/>
-      <div>
-        <h3>"{name_of(bib)}, bib {bib}"</h3>
-        <p class="squash">"{condition(squash)} by {squash / centimetre} cm"</p>
-        <blockquote>"“{quote(attempt, dot.place)}”"</blockquote>
-      </div>
-      <p class="particulars">"Attempt {reader.number_of(attempt)}: {particulars(attempt)}"</p>
-      if has_button {
-        // A mouse that's on the button isn't pointing at the dots under it.
-        <button
-          class="primary"
-          on.pointermove={event.stop_propagation()}
-          on.click={reader.replay(dot.index)}
-        >
-          "Replay this row"
-        </button>
-      }
+  <div class="cutting">
+    <Portrait bib={bib} squash={squash}/>
+    <div>
+      <h3>"{name_of(bib)}, bib {bib}"</h3>
+      <p class="squash">"{condition(squash)} by {squash / centimetre} cm"</p>
+      <blockquote>"“{quote(attempt, dot.place)}”"</blockquote>
     </div>
-  </floating.Panel>
+    <p class="particulars">"Attempt {reader.number_of(attempt)}: {particulars(attempt)}"</p>
+    children()
+  </div>
 }

@@ -1,0 +1,1 @@
+#chart { position: relative; cursor: crosshair; user-select: none; -webkit-tap-highlight-color: transparent }

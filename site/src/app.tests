@@ -1,6 +1,6 @@
 import test_tabs { css, open_tab, wait }
 import ./day { Day }
-import ./reading { click_row }
+import ./playing { click_row }
 
 with test_tabs
 

@@ -1,5 +1,5 @@
 import test_tabs { BrowserTab, css, open_blank_tab, wait }
-import ./reading { dot_position, numbers_at, printed_rows }
+import ./printout { dot_position, numbers_at, printed_rows }
 
 with test_tabs
 

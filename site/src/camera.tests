@@ -2,7 +2,7 @@ import random
 import test_tabs { BrowserTab, css, open_tab, wait }
 import ./day { Day }
 import ./film { messenger }
-import ./reading { click_row, send_coupon }
+import ./playing { click_row, send_coupon }
 import ./samples { tidy }
 
 test "the film begins and ends wide, and even a phone keeps the shout in view" {

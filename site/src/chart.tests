@@ -1,7 +1,7 @@
 import test_tabs { BrowserTab, css, open_tab }
 import ./attempt { Attempt }
 import ./day { Day }
-import ./reading { numbers_at, printed_rows }
+import ./printout { numbers_at, printed_rows }
 
 with test_tabs
 

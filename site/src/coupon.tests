@@ -1,10 +1,8 @@
 import test_tabs { BrowserTab, css, open_blank_tab, open_tab, wait }
 import ./attempt { Attempt }
 import ./day { Day }
-import ./reading {
-  numbers_at, numbers_in, open_paper, printed_rows, printed_stripes, remarks_on_latecomers,
-  send_coupon,
-}
+import ./playing { open_paper, remarks_on_latecomers, send_coupon }
+import ./printout { numbers_at, numbers_in, printed_rows, printed_stripes }
 
 with test_tabs
 

@@ -3,11 +3,9 @@ import ./buckle { pose }
 import ./crew { name_of }
 import ./film { damage_report, first_frame, last_frame }
 import ./orders { particulars }
+import ./playing { click_row, open_paper, point_at_dot, remarks_on_latecomers, send_coupon }
+import ./printout { numbers_at, printed_row, printed_rows, printed_stripes }
 import ./quotes { quote }
-import ./reading {
-  click_row, numbers_at, open_paper, point_at_dot, printed_row, printed_rows, printed_stripes,
-  remarks_on_latecomers, send_coupon,
-}
 import ./stall { Fruit, knocks }
 
 with test_tabs

@@ -1,7 +1,8 @@
 import test_tabs { BoundingBox, BrowserTab, css, open_blank_tab, wait }
 import ./day { Day }
 import ./film { last_frame }
-import ./reading { click_row, open_committee, printed_rows, send_coupon }
+import ./playing { click_row, open_committee, send_coupon }
+import ./printout { printed_rows }
 
 with test_tabs
 

@@ -1,10 +1,8 @@
 import random
 import test_tabs { BoundingBox, BrowserTab, css, open_blank_tab, open_tab, wait }
 import ./day { Day }
-import ./reading {
-  dot_in_window, dot_position, hover_dot, move_mouse_to, numbers_at, numbers_in, open_touch_screen,
-  point_at_dot, printed_row, printed_rows, scroll_to, send_coupon, tap_at, tap_dot,
-}
+import ./playing { hover_dot, move_mouse_to, open_touch_screen, point_at_dot, scroll_to, send_coupon, tap_at, tap_dot }
+import ./printout { dot_in_window, dot_position, is_inside, numbers_at, numbers_in, printed_row, printed_rows }
 
 with test_tabs
 
@@ -291,13 +289,6 @@ test "a tapped quote's button takes a click from the mouse too" {
 // Scrolls until this dot is that far down the window, or as near to that as the page goes.
 fn scroll_dot_to(tab: BrowserTab, index: Int, place: Int, y: F64) {
   scroll_to(tab, dot_in_window(tab, index, place).1 - tab.bounding_box(css("body")).y - y)
-}
-
-fn is_inside(inner: BoundingBox, outer: BoundingBox) -> Bool {
-  outer.x <= inner.x
-    and inner.x + inner.width <= outer.x + outer.width
-    and outer.y <= inner.y
-    and inner.y + inner.height <= outer.y + outer.height
 }
 
 fn check_quote_fits(tab: BrowserTab, width: Int, height: Int) {

@@ -1,5 +1,6 @@
 import test_tabs { BrowserTab, css, open_tab, wait }
-import ./reading { open_committee, open_paper, printed_stripes, send_coupon }
+import ./playing { open_committee, open_paper, send_coupon }
+import ./printout { printed_stripes }
 
 with test_tabs
 

@@ -1,5 +1,5 @@
 import test_tabs { css, open_tab }
-import ./reading { send_coupon }
+import ./playing { send_coupon }
 
 with test_tabs
 

@@ -1,12 +1,10 @@
-import test_tabs { BrowserTab, css, wait }
+import test_tabs { BrowserTab, css }
 import ./buckle { pose }
 import ./day { Day }
 import ./film { damage_report, last_frame }
+import ./playing { click_row, open_committee, point_at_dot, remarks_on_latecomers }
+import ./printout { numbers_at, printed_row, printed_rows }
 import ./quotes { quote }
-import ./reading {
-  click_row, numbers_at, open_committee, point_at_dot, printed_row, printed_rows,
-  remarks_on_latecomers,
-}
 import ./samples { reruns_of_1974 }
 
 with test_tabs

@@ -1,6 +1,7 @@
 import test_tabs { BrowserTab, css, open_blank_tab, open_tab, wait }
 import ./day { Day }
-import ./reading { click_row, dot_position, numbers_at, numbers_in, point_at_dot, printed_row }
+import ./playing { click_row, point_at_dot }
+import ./printout { dot_position, numbers_at, numbers_in, printed_row }
 import ./stall { Fruit }
 
 with test_tabs

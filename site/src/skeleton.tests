@@ -1,7 +1,7 @@
 import test_tabs { css, open_tab }
 import ./attempt { centimetre, reaction_time }
 import ./day { Day }
-import ./reading { click_row }
+import ./playing { click_row }
 import ./samples { affordable_choices, reruns_of_1974, tidy }
 
 // A box round the head, with its mane and flame, measured from its carrier.

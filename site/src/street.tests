@@ -1,18 +1,12 @@
 import random
-import test_tabs { BoundingBox, BrowserTab, css, open_tab, wait }
+import test_tabs { BrowserTab, css, open_tab, wait }
 import ./crew { Shouter }
 import ./day { Day }
 import ./film { first_frame }
-import ./reading { click_row, open_committee, point_at_dot }
+import ./playing { click_row, open_committee, point_at_dot }
+import ./printout { is_inside }
 
 with test_tabs
-
-fn is_inside(inner: BoundingBox, outer: BoundingBox) -> Bool {
-  outer.x <= inner.x
-    and inner.x + inner.width <= outer.x + outer.width
-    and outer.y <= inner.y
-    and inner.y + inner.height <= outer.y + outer.height
-}
 
 // The street crops the words, and so does the dialog if it scrolls. 10-pixel type is 11 pixels
 // tall.

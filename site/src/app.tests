@@ -1,6 +1,6 @@
 import test_tabs { css, open_tab, wait }
 import ./day { Day }
-import ./playing { click_row }
+import ./playing { click_row, open_paper }
 
 with test_tabs
 
@@ -37,7 +37,6 @@ test "the page and the replay fit a phone" {
 
 test "clicking about at random breaks nothing" {
   set_time_limit(120s)
-  tab = open_tab("/")
-  tab.set_frame_rate(4)
+  tab = open_paper(1974)
   tab.run_random_steps(40)
 }

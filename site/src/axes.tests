@@ -1,15 +1,13 @@
-import test_tabs { BrowserTab, css, open_blank_tab, wait }
+import test_tabs { BrowserTab, css, wait }
+import ./playing { open_touch_screen }
 import ./printout { dot_position, numbers_at, printed_rows }
 
 with test_tabs
 
 // With reduced motion, the rows are in their places as soon as they're sorted.
 fn open_by_shouter(window_width: Int) -> BrowserTab {
-  tab = open_blank_tab()
-  tab.add_touch_screen()
+  tab = open_touch_screen(window_width, 740)
   tab.set_reduced_motion(true)
-  tab.resize(window_width, 740)
-  tab.visit("/")
   tab.tap("Who was shouting")
   wait(1s)
   tab

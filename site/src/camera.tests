@@ -2,7 +2,7 @@ import random
 import test_tabs { BrowserTab, css, open_tab, wait }
 import ./day { Day }
 import ./film { messenger }
-import ./playing { click_row, send_coupon }
+import ./playing { click_row, open_paper, send_coupon }
 import ./samples { tidy }
 
 test "the film begins and ends wide, and even a phone keeps the shout in view" {
@@ -43,8 +43,7 @@ test "a phone on its side shows the stall and the shouter's words" with test_tab
 test "however the window is reshaped, the top and bottom of the action are in view" with test_tabs {
   set_time_limit(120s)
   attempt = Day(1974).attempts[47]
-  tab = open_tab("/")
-  tab.set_frame_rate(4)
+  tab = open_paper(1974)
   send_coupon(tab, "21")
   click_row(tab, 47)
   wait(3s)
@@ -63,8 +62,7 @@ test "from the first frame to the last, the band is clear of the bottom edge" wi
   set_time_limit(120s)
   attempt = Day(1974).attempts[26]
   (window_width, window_height) = each((360, 740), (1280, 900), (1280, 400))
-  tab = open_tab("/")
-  tab.set_frame_rate(4)
+  tab = open_paper(1974)
   click_row(tab, 26)
   tab.resize(window_width, window_height)
   wait(3s)

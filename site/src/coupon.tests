@@ -1,7 +1,7 @@
-import test_tabs { BrowserTab, css, open_blank_tab, open_tab, wait }
+import test_tabs { BrowserTab, css, open_tab, wait }
 import ./attempt { Attempt }
 import ./day { Day }
-import ./playing { open_paper, remarks_on_latecomers, send_coupon }
+import ./playing { open_paper, open_touch_screen, remarks_on_latecomers, send_coupon }
 import ./printout { numbers_at, numbers_in, printed_rows, printed_stripes }
 
 with test_tabs
@@ -214,10 +214,7 @@ test "all through a game, a double click on the coupon does what a single click 
 }
 
 test "a double tap counts as one too, but a later tap on a blank entry gets the objection" {
-  tab = open_blank_tab()
-  tab.add_touch_screen()
-  tab.resize(360, 740)
-  tab.visit("/")
+  tab = open_touch_screen(360, 740)
   tab.type("Bib number or name", "16")
   tab.tap("Accuse")
   wait(200ms)

@@ -1,7 +1,7 @@
-import test_tabs { BoundingBox, BrowserTab, css, open_blank_tab, wait }
+import test_tabs { BoundingBox, BrowserTab, css, wait }
 import ./day { Day }
 import ./film { last_frame }
-import ./playing { click_row, open_committee, send_coupon }
+import ./playing { click_row, open_committee }
 import ./printout { printed_rows }
 
 with test_tabs
@@ -102,12 +102,7 @@ test "at any width, nothing scrolls sideways, and no tick or switch moves the ch
 
 test "on a phone, taps alone win the rosette and work both switches" {
   set_time_limit(120s)
-  tab = open_blank_tab()
-  tab.add_touch_screen()
-  tab.resize(360, 740)
-  tab.visit("/")
-  tab.set_frame_rate(4)
-  send_coupon(tab, "21")
+  tab = open_committee([], touch_screen: (360, 740))
   for motion in [
     "Dawdler to the front",
     "Strong tea",

@@ -1,8 +1,13 @@
 import random
-import test_tabs { BoundingBox, BrowserTab, css, open_blank_tab, open_tab, wait }
+import test_tabs { BoundingBox, BrowserTab, css, open_tab, wait }
 import ./day { Day }
-import ./playing { hover_dot, move_mouse_to, open_touch_screen, point_at_dot, scroll_to, send_coupon, tap_at, tap_dot }
-import ./printout { dot_in_window, dot_position, is_inside, numbers_at, numbers_in, printed_row, printed_rows }
+import ./playing {
+  hover_dot, move_mouse_to, open_committee, open_paper, open_touch_screen, point_at_dot, scroll_to,
+  tap_at, tap_dot,
+}
+import ./printout {
+  dot_in_window, dot_position, is_inside, numbers_at, numbers_in, printed_row, printed_rows,
+}
 
 with test_tabs
 
@@ -107,9 +112,7 @@ test "the keys keep their dot in view, even with the mouse resting on the chart"
 }
 
 test "a tapped quote stays until something else is touched" {
-  tab = open_blank_tab()
-  tab.add_touch_screen()
-  tab.visit("/")
+  tab = open_touch_screen(1280, 800)
   tab.tap(css("#chart"))
   expect tab.is_visible(css("#interview"))
   tab.tap(css("h1"))
@@ -118,10 +121,7 @@ test "a tapped quote stays until something else is touched" {
 
 test "a finger finds its dot on a phone, where rows are under two pixels apart" {
   set_time_limit(120s)
-  tab = open_blank_tab()
-  tab.add_touch_screen()
-  tab.resize(360, 900)
-  tab.visit("/")
+  tab = open_touch_screen(360, 900)
   tab.tap("Who was shouting")
   attempts = Day(1974).attempts
   for place in 0..40 {
@@ -160,16 +160,8 @@ test "a press that's dragged off the chart and let go replays nothing" {
   expect tab.count(css("dialog, #interview")) == 0
 }
 
-// A tablet held sideways, with Una Doyle named and these motions carried.
-fn open_tablet(motions: [Str]) -> BrowserTab {
-  tab = open_touch_screen(1180, 820)
-  tab.set_frame_rate(4)
-  send_coupon(tab, "21")
-  for motion in motions { tab.tap(motion) }
-  wait(1s)
-  scroll_to(tab, 200.0)
-  tab
-}
+// It's held sideways.
+const tablet = (1180, 820)
 
 fn middle_of_overlap(a: BoundingBox, b: BoundingBox) -> (F64, F64) {
   expect a.overlaps(b)
@@ -185,7 +177,9 @@ fn tap_over(tab: BrowserTab, part: Str, control: Str) {
 
 test "a tap on Hari's words puts them away, and doesn't turn the year" {
   set_time_limit(120s)
-  tab = open_tablet(["Strong tea"])
+  tab = open_committee(["Strong tea"], touch_screen: tablet)
+  wait(1s)
+  scroll_to(tab, 200.0)
   tap_dot(tab, 89, 39)
   expect tab.texts(css("#interview blockquote")) == ["“I only came out for a loaf.”"]
   tap_over(tab, css("#interview blockquote"), "Read next year’s paper")
@@ -195,7 +189,9 @@ test "a tap on Hari's words puts them away, and doesn't turn the year" {
 
 test "a tap on Rita's portrait puts it away, and carries no motion" {
   set_time_limit(120s)
-  tab = open_tablet([])
+  tab = open_committee([], touch_screen: tablet)
+  wait(1s)
+  scroll_to(tab, 200.0)
   tap_dot(tab, 19, 0)
   expect tab.texts(css("#interview h3")) == ["Rita Chung, bib 18"]
   tap_over(tab, css("#interview svg"), css(".motion", showing: "Strong tea"))
@@ -227,7 +223,8 @@ test "however a quote came up, a press on it puts it away and works nothing that
     (:finger, :mouse),
     (:keys, :mouse),
   )
-  tab = open_tablet(["Strong tea"])
+  tab = open_committee(["Strong tea"], touch_screen: tablet)
+  wait(1s)
   news = css(".dateline, figcaption, .minutes, dialog")
   before = tab.texts(news)
   controls = css(if pressed_by == :finger { "button, label, #chart" } else { "button, label" })
@@ -326,23 +323,15 @@ fn check_window(tab: BrowserTab, way: Way, width: Int, height: Int, y: Int) {
   }
 }
 
-fn open_1975(width: Int, height: Int) -> BrowserTab {
-  tab = open_touch_screen(width, height)
-  tab.set_frame_rate(4)
-  send_coupon(tab, "21")
-  tab.click("Read next year’s paper")
-  tab
-}
-
 test "in the smallest window, a quote fits wherever its dot is and however it came up" {
   set_time_limit(240s)
-  (tab, way) = (open_1975(360, 300), each(Way.all))
+  (tab, way) = (open_paper(1975, touch_screen: (360, 300)), each(Way.all))
   for y in [3, 75, 140, 160, 225, 297] { check_window(tab, way, 360, 300, y) }
 }
 
 test "a tapped quote fits in any window from 360 by 300" {
   set_time_limit(240s)
-  tab = open_1975(1280, 800)
+  tab = open_paper(1975, touch_screen: (1280, 800))
   var rng = random.new(4)
   for tallest in [330, 400, 500, 1100] {
     for _ in 0..4 {

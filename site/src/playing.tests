@@ -13,9 +13,13 @@ pub fn open_touch_screen(width: Int, height: Int) -> BrowserTab {
   tab
 }
 
-// Solves every paper before this year's.
-pub fn open_paper(year: Int) -> BrowserTab {
-  tab = open_tab("/")
+// Solves every paper before this year's. `touch_screen` is a width and a height.
+pub fn open_paper(year: Int, touch_screen: (Int, Int)? = none) -> BrowserTab {
+  tab = match touch_screen {
+    some((width, height)) => open_touch_screen(width, height)
+    none => open_tab("/")
+  }
+
   tab.set_frame_rate(4)
   for earlier in 1974..year {
     send_coupon(tab, "{dawdler_of(Day(earlier).attempts)}")
@@ -26,11 +30,13 @@ pub fn open_paper(year: Int) -> BrowserTab {
 }
 
 // The paper of 1974, with Una Doyle named and these motions ticked.
-pub fn open_committee(motions: [Str]) -> BrowserTab {
-  tab = open_tab("/")
-  tab.set_frame_rate(4)
+pub fn open_committee(motions: [Str], touch_screen: (Int, Int)? = none) -> BrowserTab {
+  tab = open_paper(1974, touch_screen: touch_screen)
   send_coupon(tab, "21")
-  for motion in motions { tab.click(motion) }
+  for motion in motions {
+    if touch_screen is none { tab.click(motion) } else { tab.tap(motion) }
+  }
+
   tab
 }
 

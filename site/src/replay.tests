@@ -1,14 +1,13 @@
-import test_tabs { BrowserTab, css, open_blank_tab, open_tab, wait }
+import test_tabs { BrowserTab, css, open_tab, wait }
 import ./day { Day }
-import ./playing { click_row, point_at_dot }
+import ./playing { click_row, open_paper, open_touch_screen, point_at_dot }
 import ./printout { dot_position, numbers_at, numbers_in, printed_row }
 import ./stall { Fruit }
 
 with test_tabs
 
 fn open_replay(index: Int) -> BrowserTab {
-  tab = open_tab("/")
-  tab.set_frame_rate(4)
+  tab = open_paper(1974)
   click_row(tab, index)
   tab
 }
@@ -107,8 +106,7 @@ test "with reduced motion, nothing flies and the camera keeps still" {
 
 test "a replay ends with the dots that its row has in the chart" {
   set_time_limit(120s)
-  tab = open_tab("/")
-  tab.set_frame_rate(4)
+  tab = open_paper(1974)
   tab.click("Speed")
   printed = printed_row(tab, 41)
   click_row(tab, 41)
@@ -195,8 +193,7 @@ test "a van that's reported as tickled is never crunched" {
 
 test "the fruit in a row's quotes is the fruit that its replay spills" {
   set_time_limit(120s)
-  tab = open_tab("/")
-  tab.set_frame_rate(4)
+  tab = open_paper(1974)
   var said = ""
   for place in 0..40 {
     point_at_dot(tab, 22, place)
@@ -249,9 +246,7 @@ test "the keys open a replay, and go on from the same dot afterward" {
 }
 
 test "a finger gets the quote first, and then a button for the replay" {
-  tab = open_blank_tab()
-  tab.add_touch_screen()
-  tab.visit("/")
+  tab = open_touch_screen(1280, 800)
   tab.tap(css("#chart"))
   expect tab.count(css("dialog")) == 0
   title = tab.texts(css(".particulars"))[0]

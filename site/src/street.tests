@@ -3,7 +3,7 @@ import test_tabs { BrowserTab, css, open_tab, wait }
 import ./crew { Shouter }
 import ./day { Day }
 import ./film { first_frame }
-import ./playing { click_row, open_committee, point_at_dot }
+import ./playing { click_row, open_committee, open_paper, point_at_dot }
 import ./printout { is_inside }
 
 with test_tabs
@@ -42,8 +42,7 @@ test "every shouter's words can be read in any window, with or without motion" {
   set_time_limit(120s)
   shouter = Shouter.all[each(0..5)]
   attempts = Day(1974).attempts.filter(attempt => attempt.shouter == shouter)
-  tab = open_tab("/")
-  tab.set_frame_rate(4)
+  tab = open_paper(1974)
 
   var rng = random.new(Int(shouter))
   for (widest, tallest) in [(420, 900), (900, 320), (2000, 1100)] {

@@ -2,7 +2,7 @@ import test_tabs { BrowserTab, css, open_tab, wait }
 import ./attempt { Attempt }
 import ./day { Day }
 import ./playing { open_paper, open_touch_screen, remarks_on_latecomers, send_coupon }
-import ./printout { numbers_at, numbers_in, printed_rows, printed_stripes }
+import ./printout { drawn_spot, numbers_at, numbers_in, printed_rows, printed_stripes }
 
 with test_tabs
 
@@ -55,10 +55,7 @@ test "a wrong name gets a correction, red dots and an alibi" {
   tab.set_frame_rate(4)
   wait(3s)
   tag = numbers_in(tab.attribute(css(".balloon", text: "Pam"), "transform") else "")
-  pam = numbers_in(
-    tab.attribute(css(".carriers > :nth-child({places[6] + 1})"), "transform") else ""
-  )
-  expect tag[..2] == pam[..2]
+  expect tag[..2] == drawn_spot(tab, places[6])[..2]
 }
 
 test "a second wrong name takes over the correction and the red dots" {

@@ -1,10 +1,9 @@
 import test_tabs { BrowserTab, css, open_tab, wait }
-import ./buckle { pose }
 import ./crew { name_of }
-import ./film { damage_report, first_frame, last_frame }
+import ./film { first_frame, last_frame }
 import ./orders { particulars }
 import ./playing { click_row, open_paper, point_at_dot, remarks_on_latecomers, send_coupon }
-import ./printout { numbers_at, printed_row, printed_rows, printed_stripes }
+import ./printout { check_last_frame, printed_row, printed_rows, printed_stripes }
 import ./quotes { quote }
 import ./stall { Fruit, knocks }
 
@@ -40,15 +39,7 @@ test "next year's paper has its own replays" {
     expect tab.value("Moment") == "{first_frame(attempt)}"
     tab.type("Moment", "{last_frame(attempt)}")
     expect tab.texts(css("dialog header p")) == [particulars(attempt)]
-    expect tab.texts(css("dialog dd")) == damage_report(attempt).map(line => line.1)
-    expect numbers_at(tab, "#front-van", "transform")[0] == F64(attempt.gap / 10_000)
-
-    printed = printed_row(tab, 22)
-    for place, spot in pose(attempt, 100_000) {
-      carrier = ".carriers > :nth-child({place + 1})"
-      expect numbers_at(tab, carrier, "transform")[..2] == [F64(spot.x), F64(spot.y)]
-      expect (numbers_at(tab, "{carrier} .dot", "r")[0] / 4.2).is_near(printed.radii[place], 0.01)
-    }
+    check_last_frame(tab, attempt, printed_row(tab, 22))
 
     upset = knocks(attempt)
     for fruit in Fruit.all {

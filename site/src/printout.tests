@@ -1,5 +1,8 @@
-// Reads the chart back from the page, with no help from the code that laid it out.
+// Reads back what the page has drawn, with no help from the code that laid the chart out.
 import test_tabs { BoundingBox, BrowserTab, css }
+import ./attempt { Attempt }
+import ./buckle { pose }
+import ./film { damage_report }
 
 pub data PrintedRow { index: Int, x: F64, y: F64, radii: List<F64> }
 
@@ -13,9 +16,9 @@ pub fn numbers_at(tab: BrowserTab, selector: Str, attribute: Str) -> List<F64> {
 }
 
 pub fn printed_row(tab: BrowserTab, index: Int) -> PrintedRow {
-  target = css(".dots path:nth-child({index + 1})")
-  start = numbers_in(tab.attribute(target, "style") else "")
-  radii = numbers_in(tab.attribute(target, "d") else "").chunks(16).map(dot => dot[2])
+  path = ".dots path:nth-child({index + 1})"
+  start = numbers_at(tab, path, "style")
+  radii = numbers_at(tab, path, "d").chunks(16).map(dot => dot[2])
   PrintedRow { index, x: start[0], y: start[1], radii }
 }
 
@@ -50,6 +53,23 @@ pub fn printed_stripes(tab: BrowserTab) -> Map<Text, List<Int>> {
   }
 
   stripes
+}
+
+// Where the replay has drawn this carrier, and then which way they're turned.
+pub fn drawn_spot(tab: BrowserTab, place: Int) -> List<F64> {
+  numbers_at(tab, ".carriers > :nth-child({place + 1})", "transform")
+}
+
+// The open replay has reached the end of this attempt, and has the dots that its row was printed
+// with.
+pub fn check_last_frame(tab: BrowserTab, attempt: Attempt, printed: PrintedRow) {
+  expect tab.texts(css("dialog dd")) == damage_report(attempt).map(line => line.1)
+  expect numbers_at(tab, "#front-van", "transform")[0] == F64(attempt.gap / 10_000)
+  for place, spot in pose(attempt, 100_000) {
+    expect drawn_spot(tab, place)[..2] == [F64(spot.x), F64(spot.y)]
+    radius = numbers_at(tab, ".carriers > :nth-child({place + 1}) .dot", "r")[0]
+    expect (radius / 4.2).is_near(printed.radii[place], 0.01)
+  }
 }
 
 pub fn is_inside(inner: BoundingBox, outer: BoundingBox) -> Bool {

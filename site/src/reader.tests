@@ -1,9 +1,8 @@
 import test_tabs { BrowserTab, css }
-import ./buckle { pose }
 import ./day { Day }
-import ./film { damage_report, last_frame }
+import ./film { last_frame }
 import ./playing { click_row, open_committee, point_at_dot, remarks_on_latecomers }
-import ./printout { numbers_at, printed_row, printed_rows }
+import ./printout { check_last_frame, printed_row, printed_rows }
 import ./quotes { quote }
 import ./samples { reruns_of_1974 }
 
@@ -62,13 +61,7 @@ test "a rerun's dots, quotes and replay are all of the same attempt" {
 
   click_row(tab, 26)
   tab.type("Moment", "{last_frame(attempt)}")
-  expect tab.texts(css("dialog dd")) == damage_report(attempt).map(line => line.1)
-  expect numbers_at(tab, "#front-van", "transform")[0] == F64(attempt.gap / 10_000)
-  for place, spot in pose(attempt, 100_000) {
-    carrier = ".carriers > :nth-child({place + 1})"
-    expect numbers_at(tab, carrier, "transform")[..2] == [F64(spot.x), F64(spot.y)]
-    expect (numbers_at(tab, "{carrier} .dot", "r")[0] / 4.2).is_near(printed.radii[place], 0.01)
-  }
+  check_last_frame(tab, attempt, printed)
 }
 
 test "the news is of the real day, and the dawdler stays named when she's cured" {

@@ -1,7 +1,9 @@
 import test_tabs { BrowserTab, css, open_tab, wait }
 import ./day { Day }
 import ./playing { click_row, open_paper, open_touch_screen, point_at_dot }
-import ./printout { dot_position, numbers_at, numbers_in, printed_row }
+import ./printout {
+  check_last_frame, dot_position, drawn_spot, numbers_at, numbers_in, printed_row,
+}
 import ./stall { Fruit }
 
 with test_tabs
@@ -12,21 +14,9 @@ fn open_replay(index: Int) -> BrowserTab {
   tab
 }
 
-fn drawn_spots(tab: BrowserTab) -> List<List<F64>> {
-  List.filled_by(
-    40,
-    place => numbers_in(
-      tab.attribute(css(".carriers > :nth-child({place + 1})"), "transform") else ""
-    ),
-  )
-}
-
 fn strip_tail(tab: BrowserTab) -> (F64, F64) {
-  tail = css(".strip circle:first-of-type")
-  (
-    numbers_in(tab.attribute(tail, "cx") else "")[0],
-    numbers_in(tab.attribute(tail, "cy") else "")[0],
-  )
+  tail = ".strip circle:first-of-type"
+  (numbers_at(tab, tail, "cx")[0], numbers_at(tab, tail, "cy")[0])
 }
 
 test "a row peels from where it was printed, lands in the street, and grows a head and a tail" {
@@ -113,12 +103,7 @@ test "a replay ends with the dots that its row has in the chart" {
   expect tab.texts(css("dialog h2")) == ["Attempt 42"]
   wait(25s)
   expect tab.is_visible("The dragon has stopped.")
-  for place, radius in printed.radii {
-    worn = tab.attribute(css(".carriers > :nth-child({place + 1}) .dot"), "r") else ""
-    expect (numbers_in(worn)[0] / 4.2).is_near(radius, 0.01)
-  }
-
-  expect tab.texts(css("dialog dd")) == damage_report(Day(1974).attempts[41]).map(line => line.1)
+  check_last_frame(tab, Day(1974).attempts[41], printed)
   tab.click("Again")
   expect tab.is_visible("All is going well.") and tab.is_visible("Pause")
 }
@@ -129,7 +114,7 @@ test "the slider pauses the film at the simulated moment, with the dragon in one
   tab.type("Moment", "9000")
   wait(2s)
   expect tab.is_visible("Play")
-  spots = drawn_spots(tab)
+  spots = List.filled_by(40, place => drawn_spot(tab, place))
   expect spots.map(spot => spot[0])
     == Day(1974).attempts[30].at(9000).map(carrier => F64(carrier.position / 10_000))
   for i in 1..40 {
@@ -140,7 +125,7 @@ test "the slider pauses the film at the simulated moment, with the dragon in one
 
   // Each pleat's two ends are centred on the carriers that it joins.
   for i in 1..40 {
-    corners = numbers_in(tab.attribute(css(".dragon > path:nth-of-type({i})"), "d") else "")
+    corners = numbers_at(tab, ".dragon > path:nth-of-type({i})", "d")
     for axis in [0, 1] {
       expect ((corners[axis] + corners[6 + axis]) / 2.0).is_near(spots[i - 1][axis], 0.2)
       expect ((corners[2 + axis] + corners[4 + axis]) / 2.0).is_near(spots[i][axis], 0.2)
@@ -174,7 +159,7 @@ test "the vans are as far apart as the heading says, and the fruit spills as rep
   set_time_limit(120s)
   tab = open_replay(22)
   gap = numbers_in(tab.texts(css("dialog header p"))[0])[0]
-  van = numbers_in(tab.attribute(css("#front-van"), "transform") else "")[0]
+  van = numbers_at(tab, "#front-van", "transform")[0]
   expect van == (gap * 100.0).round()
   expect tab.count(css(".crate.upset, .crunch")) == 0
   wait(25s)

@@ -1,4 +1,5 @@
 import ./committee { dents, flattenings }
+import ./models { clear_rows, has_faint_edge }
 import ./stripes { suspects }
 
 test "a day has 200 numbered attempts, 40 for each shouter, with the whole crew in each" {
@@ -43,7 +44,7 @@ fn first_deal(year: Int) -> Day {
 test "in any year, the first deal has one answer, and stands unless an edge is faint" (year: Int) {
   first = first_deal(year)
   expect suspects(first.attempts) == [first.dawdler]
-  expect (fair_deal(year).attempts != first.attempts) == has_faint_edge(first)
+  expect (fair_deal(year).attempts != first.attempts) == has_faint_edge(first.attempts)
 }
 
 test "the first deal stands for a thousand years" {
@@ -53,8 +54,8 @@ test "the first deal stands for a thousand years" {
 
 test "a year that's dealt a faint edge with no help from the relapse keeps its dawdler" {
   (year, dawdler) = each((724_749, 12), (1_123_546, 37), (2_439_074, 39))
-  expect first_deal(year).dawdler == dawdler and has_faint_edge(first_deal(year))
-  expect Day(year).dawdler == dawdler and not has_faint_edge(Day(year))
+  expect first_deal(year).dawdler == dawdler and has_faint_edge(first_deal(year).attempts)
+  expect Day(year).dawdler == dawdler and not has_faint_edge(Day(year).attempts)
 }
 
 // These were the dawdlers before anybody relapsed.
@@ -68,23 +69,6 @@ test "each year keeps its dawdler, who is next year's last year's dawdler" {
     expect day.dawdler == dawdler and day.last_years_dawdler == dawdlers.get(i - 1)
   }
 }
-
-// In how many of one shouter's turns the carrier just tailward of this one isn't flattened.
-fn clear_rows(attempts: [Attempt], shouter: Shouter, bib: Bib) -> Int {
-  turns = attempts.filter(attempt => attempt.shouter == shouter)
-  turns.count(attempt => attempt.squashes()[attempt.place_of(bib) - 1] <= 500_000)
-}
-
-fn has_faint_edge(day: Day) -> Bool {
-  Shouter.all.any(shouter => clear_rows(day.attempts, shouter, day.dawdler) < 25)
-}
-
-test "the dawdler's stripe has a clear edge in every block, for a thousand years" {
-  set_time_limit(120s)
-  expect List.filled_by(1000, i => 1974 + i).count(year => has_faint_edge(Day(year))) == 0
-}
-
-test "so it has in any year" (year: Int) { expect not has_faint_edge(Day(year)) }
 
 // One shouter's turns, once the relapser has changed places with whoever stood there.
 fn with_relapser_at(turns: [Attempt], relapser: Bib, to: Int) -> List<Attempt> {

@@ -1,4 +1,4 @@
-import ./samples { dawdler_of, tidy }
+import ./samples { tidy }
 
 test "a harder squash makes a fatter dot" (squash: u16, extra: u16) {
   expect dot_radius(Int(squash) * 1000) < dot_radius((Int(squash) + extra + 1) * 1000)
@@ -8,49 +8,6 @@ test "each dot is a circle in the middle of its column" {
   expect dots_path([metre / 3, metre])
     == "M 9 -3.5 a 3.5 3.5 0 1 0 0 7 a 3.5 3.5 0 1 0 0 -7 "
       + "M 27 -4.95 a 4.95 4.95 0 1 0 0 9.9 a 4.95 4.95 0 1 0 0 -9.9 "
-}
-
-// The bibs over the left edges of a block's solid stripes. Dots of radius 4.5 touch their
-// neighbours.
-fn stripe_starts(block: [Attempt]) -> List<Int> {
-  rows = block.map(attempt => attempt.squashes().map(squash => dot_radius(squash).round_to(2)))
-  is_solid = List.filled_by(40, place => rows.all(radii => radii[place] >= 4.5))
-  List
-    .filled_by(39, i => i + 1)
-    .filter(place => is_solid[place] and not is_solid[place - 1])
-    .map(place => Int(block[0].line_up[place]))
-}
-
-// Returns how many stray stripes there are in the running order, cut into five like the blocks.
-fn check_stripes(year: Int) -> Int {
-  attempts = Day(year).attempts
-  runs = Shouter.all.map(shouter => turns_of(shouter, attempts))
-  starts = runs.map(run => stripe_starts(run.map(index => attempts[index])))
-  in_all = starts[0].filter(bib => starts.all(block => block.has(bib)))
-  expect in_all == [dawdler_of(attempts)]
-
-  // The first picture prints no bibs, and has no stripe that runs all the way down.
-  strays = attempts.chunks(40).map(block => stripe_starts(block).map(bib => block[0].place_of(bib)))
-  expect not strays[0].any(place => strays.all(places => places.has(place)))
-  strays.sum(places => places.size)
-}
-
-test "up to 2359, only the dawdler starts a stripe for every shouter, and the running order has none" {
-  set_time_limit(120s)
-  for year in 1974..=2359 { expect (year, check_stripes(year)) == (year, 0) }
-}
-
-// Left in place, last year's dawdler would bring a whole column beside the dawdler's up to 4.495.
-test "the dawdler's edge isn't lost when the radii are rounded" {
-  expect check_stripes(each(2131, 4413)) == 0
-}
-
-test "in any other year too, only the dawdler starts a solid stripe for every shouter" (year: Int) {
-  _ = check_stripes(year)
-}
-
-test "pile-ups can line up by chance in the running order, and the puzzle is still fair" {
-  expect check_stripes(each(2360, 42_116)) == 1
 }
 
 test "the rows are laid out from top to bottom in the order that they're ranked" (

@@ -2,8 +2,8 @@
 import test_tabs { BrowserTab, css, open_blank_tab, open_tab }
 import ./attempt { Attempt }
 import ./day { Day }
+import ./models { dawdler_of }
 import ./printout { dot_in_window, dot_position }
-import ./samples { dawdler_of }
 
 pub fn open_touch_screen(width: Int, height: Int) -> BrowserTab {
   tab = open_blank_tab()

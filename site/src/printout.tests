@@ -3,6 +3,7 @@ import test_tabs { BoundingBox, BrowserTab, css }
 import ./attempt { Attempt }
 import ./buckle { pose }
 import ./film { damage_report }
+import ./models { stripe_starts }
 
 pub data PrintedRow { index: Int, x: F64, y: F64, radii: List<F64> }
 
@@ -44,11 +45,8 @@ pub fn printed_stripes(tab: BrowserTab) -> Map<Text, List<Int>> {
   bibs = tab.texts(css(".bib"))
   var stripes = Map<Text, List<Int>>()
   for block, rows in printed_rows(tab).chunks(40) {
-    is_solid = List.filled_by(40, place => rows.all(row => row.radii[place] >= 4.5))
-    for place in 1..40 {
-      if is_solid[place] and not is_solid[place - 1] {
-        stripes.get_or_insert(bibs[block * 40 + place], []).push(block)
-      }
+    for place in stripe_starts(rows.map(row => row.radii)) {
+      stripes.get_or_insert(bibs[block * 40 + place], []).push(block)
     }
   }
 

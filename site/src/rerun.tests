@@ -1,6 +1,7 @@
 import ./film { band_position, damage_report }
+import ./models { dawdler_of }
 import ./motions { Motion }
-import ./samples { choice_of, dawdler_of, reruns_of_1974 }
+import ./samples { choice_of, reruns_of_1974 }
 
 // Does what each motion says, one after another, to a list of carriers.
 fn model(real: Attempt, dawdler: Bib, motions: [Motion]) -> Attempt {

@@ -1,6 +1,6 @@
 // Attempts that are simple enough to work out by hand, and choices of motions.
 import ./attempt { Attempt, metre }
-import ./crew { Bib, Place, crew_size }
+import ./crew { Place, crew_size }
 import ./day { Day }
 import ./motions { Choice, Motion }
 import ./rerun { rerun }
@@ -28,15 +28,6 @@ pub fn late_at(place: Place) -> Attempt {
 
 // The gap is two metres shorter than the dragon.
 pub fn cramped() -> Attempt { Attempt { ..tidy(), gap: 32 * metre } }
-
-// Goes by the delays, and not by the dots.
-pub fn dawdler_of(attempts: [Attempt]) -> Bib {
-  always_late = attempts[0].line_up.filter(
-    bib => attempts.all(attempt => attempt.delays[attempt.place_of(bib)] >= 900)
-  )
-  [dawdler] = always_late else panic("just one carrier is always late")
-  dawdler
-}
 
 pub fn choice_of(motions: [Motion]) -> Choice {
   var choice = Choice {}

@@ -3,7 +3,7 @@ import test_tabs { BrowserTab, css, open_blank_tab, open_tab }
 import ./attempt { Attempt }
 import ./day { Day }
 import ./models { dawdler_of }
-import ./printout { dot_in_window, dot_position }
+import ./printout { dot_in_window, dot_position, middle_of_overlap }
 
 pub fn open_touch_screen(width: Int, height: Int) -> BrowserTab {
   tab = open_blank_tab()
@@ -96,4 +96,27 @@ pub fn remarks_on_latecomers(tab: BrowserTab, attempt: Attempt) -> List<Text> {
   }
 
   remarks
+}
+
+// Scrolls until this dot is that far down the window, or as near to that as the page goes.
+pub fn scroll_dot_to(tab: BrowserTab, index: Int, place: Int, y: F64) {
+  scroll_to(tab, dot_in_window(tab, index, place).1 - tab.bounding_box(css("body")).y - y)
+}
+
+pub type Way = finger | mouse | keys
+
+// The keys need the chart to have the focus already, since giving it that would scroll the page.
+pub fn open_quote(tab: BrowserTab, way: Way, index: Int, place: Int) {
+  move_mouse_to(tab, 2.0, 2.0)
+  if way == :finger { tap_dot(tab, index, place) } else { hover_dot(tab, index, place) }
+  if way == :keys {
+    for key in if index == 0 { ["down", "up"] } else { ["up", "down"] } { tab.press(key) }
+  }
+
+  expect tab.has_text(css(".particulars"), "Attempt {index + 1}")
+}
+
+pub fn tap_over(tab: BrowserTab, part: Str, control: Str) {
+  (x, y) = middle_of_overlap(tab.bounding_box(part), tab.bounding_box(control))
+  tap_at(tab, x, y)
 }

@@ -76,3 +76,10 @@ pub fn is_inside(inner: BoundingBox, outer: BoundingBox) -> Bool {
     and outer.y <= inner.y
     and inner.y + inner.height <= outer.y + outer.height
 }
+
+pub fn middle_of_overlap(a: BoundingBox, b: BoundingBox) -> (F64, F64) {
+  expect a.overlaps(b)
+  x = (max(a.x, b.x) + min(a.x + a.width, b.x + b.width)) / 2.0
+  y = (max(a.y, b.y) + min(a.y + a.height, b.y + b.height)) / 2.0
+  (x, y)
+}

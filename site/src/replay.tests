@@ -1,6 +1,6 @@
 import test_tabs { BrowserTab, css, open_tab, wait }
 import ./day { Day }
-import ./playing { click_row, open_paper, open_touch_screen, point_at_dot }
+import ./playing { click_row, open_paper, point_at_dot }
 import ./printout {
   check_last_frame, dot_position, drawn_spot, numbers_at, numbers_in, printed_row,
 }
@@ -218,23 +218,4 @@ test "a replay that's paused and closed leaves nothing behind for the next" {
   expect tab.is_visible("Attempt 5")
     and tab.is_visible("All is going well.")
     and tab.is_visible("Pause")
-}
-
-test "the keys open a replay, and go on from the same dot afterward" {
-  tab = open_tab("/")
-  tab.focus(css("#chart"))
-  for key in ["enter", "down", "down", "down", "enter"] { tab.press(key) }
-  expect tab.texts(css("dialog h2")) == ["Attempt 3"]
-  tab.press("escape")
-  tab.press("down")
-  expect tab.has_text(css(".particulars"), "Attempt 3:")
-}
-
-test "a finger gets the quote first, and then a button for the replay" {
-  tab = open_touch_screen(1280, 800)
-  tab.tap(css("#chart"))
-  expect tab.count(css("dialog")) == 0
-  title = tab.texts(css(".particulars"))[0]
-  tab.tap("Replay this row")
-  expect tab.texts(css("dialog h2")) == [title.cut(':').0]
 }

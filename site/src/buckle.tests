@@ -23,12 +23,12 @@ fn check_front_van(attempt: Attempt, time: Time) {
   }
 }
 
-test "nobody walks through the front van" {
+test "nobody walks through the front van in 1974" {
   for attempt in Day(1974).attempts {
     for time in 0..16_000 by 500 { check_front_van(attempt, time) }
   }
 }
 
-test "nobody walks through the front van in any other attempt" (attempt: Attempt) {
+test "nobody walks through the front van in any attempt" (attempt: Attempt) {
   for time in 0..attempt.duration() + 100 by 100 { check_front_van(attempt, time) }
 }

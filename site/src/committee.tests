@@ -13,7 +13,7 @@ fn minutes(start: Committee, motions: [Motion]) -> (Int, Int, Int, Bool) {
   (committee.money_left(), flattenings(attempts), dents(attempts), committee.has_rosette())
 }
 
-test "the minutes of 1974 and 1975 are the owner's" {
+test "the minutes give each choice's money left, flattenings, dents and rosette" {
   start = Committee(1974, Day(1974).attempts, 21)
   expect minutes(start, []) == (10, 2082, 144, false)
   expect minutes(start, [:front]) == (8, 1488, 144, false)
@@ -32,7 +32,7 @@ test "only one of 1974's 27 affordable choices wins the rosette" {
   expect winner == [:front, :tea, :vans]
 }
 
-test "ties all win, whatever they cost, and so does doing nothing if nobody was flattened" {
+test "every choice that ties for fewest flattenings wins the rosette, whatever it costs" {
   (one_late, none_late) = (Committee(1974, [late_at(10)], 11), Committee(1974, [tidy()], 11))
   for choice in affordable_choices(1974) {
     expect carrying(one_late, choice.motions()).has_rosette() == choice.has(:elocution)
@@ -40,7 +40,10 @@ test "ties all win, whatever they cost, and so does doing nothing if nobody was 
   }
 }
 
-test "the fund is kept like a purse" (years_on: u8, toggles: List<Motion>) {
+test "after any run of ticks, the money left and the motions match a plain model of a purse" (
+  years_on: u8,
+  toggles: List<Motion>,
+) {
   var prices: List<Int> = [2, 6, 5, 4, 3, 3]
   for _ in 0..years_on { prices.push(prices.remove(0)) }
 

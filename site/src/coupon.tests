@@ -210,7 +210,7 @@ test "all through a game, a double click on the coupon does what a single click 
   expect play_through(window_width, (tab, button) => tab.double_click(button)) == single
 }
 
-test "a double tap counts as one too, but a later tap on a blank entry gets the objection" {
+test "a double tap on Accuse counts as one, but a later tap on a blank entry gets the objection" {
   tab = open_touch_screen(360, 740)
   tab.type("Bib number or name", "16")
   tab.tap("Accuse")

@@ -49,7 +49,7 @@ test "in any year, the first deal has one answer, and stands unless an edge is f
   expect (fair_deal(year).attempts != first.attempts) == has_faint_edge(first.attempts)
 }
 
-test "the first deal stands for a thousand years" {
+test "none of the first thousand years has to be dealt again" {
   set_time_limit(120s)
   for year in 1974..2974 { expect fair_deal(year).attempts == first_deal(year).attempts }
 }
@@ -60,7 +60,7 @@ test "a year that's dealt a faint edge with no help from the relapse keeps its d
   expect Day(year).dawdler == dawdler and not has_faint_edge(Day(year).attempts)
 }
 
-test "each year keeps its dawdler, who is next year's last year's dawdler" {
+test "the first thirty years have their known dawdlers, and each is remembered the year after" {
   dawdlers: List<Bib> = [
     21, 10, 38, 21, 12, 14, 9, 34, 27, 8, 10, 32, 37, 26, 10, 21, 30, 16, 33, 12, 24, 13, 29, 16, 5,
     38, 39, 21, 17, 5,

@@ -114,7 +114,7 @@ test "next year's rows are sorted by their own gaps" {
   })
 }
 
-test "the two years differ in the row that those tests look at" {
+test "attempt 23 differs enough between 1974 and 1975 to show a stale quote or replay" {
   (first, second) = (Day(1974).attempts[22], Day(1975).attempts[22])
   expect first.line_up[3] != second.line_up[3] and quote(first, 3) != quote(second, 3)
   expect first.gap != second.gap and first_frame(first) != first_frame(second)
@@ -143,7 +143,7 @@ test "in 1975 the story counts Una's flattenings, and she has a stripe for all b
   expect printed_stripes(tab).get("21") == [0, 2, 3, 4]
 }
 
-test "in 1975 Una is the worst off for the Major, and the Vicar's next attempt is as it was" {
+test "in 1975's replays, Una relapses for the Major in attempt 5, but not for the Vicar in 6" {
   set_time_limit(120s)
   tab = open_paper(1975)
   click_row(tab, 4)
@@ -155,7 +155,7 @@ test "in 1975 Una is the worst off for the Major, and the Vicar's next attempt i
   expect tab.texts(css("dialog dd"))[..2] == ["8.4 seconds", "15 carriers"]
 }
 
-test "Owen Pugh's second year running is as it was, and he has still promised the Vicar" {
+test "in 2076 Owen Pugh dawdles again, so nobody relapses, but the story still names him" {
   set_time_limit(480s)
   tab = open_paper(2076)
   expect tab.texts(css(".story b")) == ["1,966 flattenings", "157 times"]

@@ -16,7 +16,7 @@ fn check_dots(tab: BrowserTab, attempts: [Attempt]) {
   }
 }
 
-test "with the dawdler at the front, so are her bib and her red dots" {
+test "moving the dawdler to the front moves her bib and her red dots there" {
   set_time_limit(120s)
   tab = open_committee([])
   tab.click("Who was shouting")

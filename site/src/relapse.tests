@@ -89,7 +89,9 @@ test "a day differs from its deal only by the relapse, and by line-ups that woul
   for year in 2005..2200 { _ = check_relapse(year) }
 }
 
-test "a day in the far future differs from its deal only by the relapse" (years_on: u32) {
+test "a day in the far future differs from its deal only as the relapse's rules say" (
+  years_on: u32,
+) {
   _ = check_relapse(1975 + Int(years_on))
 }
 

@@ -49,13 +49,13 @@ test "as far as its nose, the head misses the front van in any attempt" (attempt
   check_head_misses_van(attempt, reach: 190)
 }
 
-test "the flame misses it too, whenever the crew takes time to react" (attempt: Attempt) {
+test "the flame misses the front van whenever the crew takes time to react" (attempt: Attempt) {
   var human = attempt
   for edit delay in human.delays { delay = max(delay, reaction_time) }
   check_head_misses_van(human)
 }
 
-test "the flame misses it with the quickest crew, whoever at the front is late" {
+test "the flame misses the front van with the quickest crew, whoever at the front is late" {
   var attempt = Attempt {
     ..tidy(),
     gap: each(28_000_000, 36_000_000),
@@ -80,7 +80,7 @@ test "the nose misses the front van when the front of the dragon buckles just be
   check_head_misses_van(attempt, reach: 190)
 }
 
-test "the head and the van are drawn no bigger than those tests allow" with test_tabs {
+test "the head and the front van are drawn within the boxes that are kept apart" with test_tabs {
   tab = open_tab("/")
   tab.set_reduced_motion(true)
 

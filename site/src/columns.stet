@@ -7,8 +7,8 @@ import ./halftone { dot_radius }
 import ./ruler
 
 pub view Story() {
-  live flattenings = committee.flattenings(edition.attempts)
-  live dents = committee.dents(edition.attempts)
+  live flattenings = committee.flattenings(edition.real_attempts)
+  live dents = committee.dents(edition.real_attempts)
 
   <article class="story">
     <h2>"“Loads of room,” carriers were told"</h2>

@@ -75,10 +75,10 @@ view Entry() {
 view Correction(bib: Bib) {
   <h3>"Correction"</h3>
   <p class="verdict">
-    "{name_of(bib)}, now marked in red, starts a streak in {streaks_of(edition.rows, bib)} of the {edition.rows.size} rows. "
+    "{name_of(bib)}, now marked in red, starts a streak in {streaks_of(edition.real_rows, bib)} of the {edition.real_rows.size} rows. "
     "The Bugle apologises, and has sent round some fruit."
   </p>
-  <Button on.press={reader.replay(alibi(edition.attempts, bib))}>
+  <Button on.press={reader.replay(alibi(edition.real_attempts, bib))}>
     "Watch {first_name_of(bib)}’s alibi"
   </Button>
   if reader.order != :shouter { <p><em>"A source suggests asking who was shouting."</em></p> }
@@ -93,7 +93,7 @@ view Confession(bib: Bib) {
     <p><em>"“{confessions[edition.year % confessions.size]}”"</em></p>
   </div>
   <p class="verdict">
-    "{name_of(bib)}, bib {bib}, starts a streak in all {edition.rows.size} rows. You win the melon"
+    "{name_of(bib)}, bib {bib}, starts a streak in all {edition.real_rows.size} rows. You win the melon"
     if apologies == 0 {
       "."
     } else {

@@ -21,6 +21,11 @@ pub view Meeting(committee: Committee) {
 view Ballot(committee: Committee, motion: Motion) {
   shortfall = committee.shortfall(motion)
 
+  fn vote() {
+    edition.toggle_motion(motion)
+    reader.show_rerun()
+  }
+
   <label class="motion">
     <input
       type="checkbox"
@@ -28,7 +33,7 @@ view Ballot(committee: Committee, motion: Motion) {
       aria-describedby="effect-{motion.name} cost-{motion.name}"
       checked={committee.carried.has(motion)}
       disabled={shortfall > 0}
-      on.change={reader.toggle(motion)}
+      on.change={vote()}
     />
     <b>{motion.label}</b>
     <span class="effect" id="effect-{motion.name}">{motion.effect}</span>
@@ -48,9 +53,9 @@ view Minutes(committee: Committee) {
     <Comparison
       noun="flattening"
       rerun={flattenings(@reruns)}
-      real={flattenings(edition.attempts)}
+      real={flattenings(edition.real_attempts)}
     />
-    <Comparison noun="dent" rerun={dents(@reruns)} real={dents(edition.attempts)}/>
+    <Comparison noun="dent" rerun={dents(@reruns)} real={dents(edition.real_attempts)}/>
     if committee.has_rosette() {
       <p class="rosette"><Icon name={icons.award}/>"A rosette! Nobody could do better."</p>
     } else {

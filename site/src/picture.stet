@@ -26,13 +26,13 @@ pub view Picture() {
   </tabs.Tabs>
   <tabs.Panel id="orders" class="panel">
     (title, words) = if reader.is_rerun {
-      ("Artist’s impression.", "{reader.carried.map(motion => motion.label).join(". ")}.")
+      ("Artist’s impression.", "{edition.carried_motions.map(motion => motion.label).join(". ")}.")
     } else {
       caption(reader.order)
     }
     if edition.sitting is not none {
       <div class="easel">
-        if reader.carried.is_empty() {
+        if edition.carried_motions.is_empty() {
           <p>"Carry a motion, and our artist will redraw the day."</p>
         } else {
           <Hindsight on.flip={reader.flip_picture()}/>

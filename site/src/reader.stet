@@ -4,20 +4,18 @@ import ./edition
 import ./halftone { Dot, Layout }
 import ./inquiry { row_of }
 import ./lettering { lettering_for }
-import ./motions { Motion }
 import ./orders { Order }
 import ./ruler
 
 var wants_rerun = true
 
-pub live carried: List<Motion> = edition.sitting?.carried.motions() else []
-pub live is_rerun = @wants_rerun and not @carried.is_empty()
+pub live is_rerun = @wants_rerun and not edition.carried_motions.is_empty()
 
 // The picture that's shown. Its dots, quotes and replays are all read from here.
 pub live attempts = if @is_rerun and edition.sitting is some(committee) {
   committee.attempts()
 } else {
-  edition.attempts
+  edition.real_attempts
 }
 
 pub live rows = @attempts.map(row_of)
@@ -41,8 +39,7 @@ pub fn sort_by(chosen: Order) {
   @pointed = none
 }
 
-pub fn toggle(motion: Motion) {
-  edition.toggle(motion)
+pub fn show_rerun() {
   @wants_rerun = true
   @pointed = none
 }

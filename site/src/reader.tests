@@ -1,6 +1,7 @@
 import test_tabs { BrowserTab, css }
 import ./day { Day }
 import ./film { last_frame }
+import ./motions { Motion }
 import ./playing { click_row, open_committee, point_at_dot, remarks_on_latecomers }
 import ./printout { check_last_frame, printed_row, printed_rows }
 import ./quotes { quote }

@@ -75,7 +75,7 @@ pub view Replay(index: Int, on.close) {
     <header>
       <h2>"Attempt {reader.number_of(@attempt)}"</h2>
       <p>{particulars(@attempt)}</p>
-      if not reader.carried.is_empty() {
+      if not edition.carried_motions.is_empty() {
         <div class="films"><Hindsight on.flip={change_film()}/></div>
       }
       <button on.click={on.close()}><Icon name={icons.x}/>"Stick it back"</button>

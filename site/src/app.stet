@@ -5,7 +5,7 @@ import ./crew { name_of }
 import ./edition
 import ./meeting { Meeting }
 import ./picture { Picture }
-import ./reader
+import ./projector
 import ./replay { Replay }
 
 view Page() {
@@ -21,8 +21,8 @@ view Page() {
       <div class="report"><Story/></div>
     </main>
     <SmallAds/>
-    if reader.replaying is some(index) {
-      <Replay key={index} index={index} on.close={reader.close_replay()}/>
+    if projector.replaying is some(index) {
+      <Replay key={index} index={index} on.close={projector.close()}/>
     }
   </div>
 }

@@ -1,15 +1,16 @@
 // The words and numbers round the edge of the chart.
 import ./attempt { Attempt }
 import ./halftone { Block, column_x, margin, width }
-import ./reader
+import ./shown
+import ./sorting
 
 const marked_ranks = [0, 24, 49, 74, 99, 124, 149, 174, 199]
 
 pub view Axes() {
   <g class="axes">
-    if reader.order == :shouter {
-      for block in reader.layout.blocks {
-        <LineUp block={block} attempt={reader.attempts[block.first]}/>
+    if sorting.order == :shouter {
+      for block in sorting.layout.blocks {
+        <LineUp block={block} attempt={shown.attempts[block.first]}/>
       }
     } else {
       <Scale/>
@@ -18,7 +19,7 @@ pub view Axes() {
 }
 
 view Scale() {
-  lettering = reader.lettering
+  lettering = sorting.lettering
   (size, top_line) = (lettering.enlarge(13.0), lettering.axis_height() / 2.0 - 2.5)
 
   <text x={margin} y={top_line} font-size={size}>"TAIL"</text>
@@ -27,12 +28,12 @@ view Scale() {
   </text>
   <text class="at-end" x={width - 6.0} y={top_line} font-size={size}>"HEAD"</text>
   for rank in marked_ranks {
-    index = reader.layout.ranking[rank]
-    reading = reader.order.reading(reader.attempts[index])
+    index = sorting.layout.ranking[rank]
+    reading = sorting.order.reading(shown.attempts[index])
     <text
       class="reading at-end"
       x={margin - 5.0}
-      y={reader.layout.starts[index].y}
+      y={sorting.layout.starts[index].y}
       font-size={size}
     >
       if lettering.is_staggered and reading.cut(' ') is (first, some(second)) {
@@ -47,7 +48,7 @@ view Scale() {
 
 // All of a shouter's attempts have the same line-up, so any one of them can label the block.
 view LineUp(block: Block, attempt: Attempt) {
-  lettering = reader.lettering
+  lettering = sorting.lettering
   (top, bottom) = (lettering.top(), block.bottom - block.top)
   size = lettering.enlarge(15.0)
   spine = size + 9.0
@@ -59,7 +60,7 @@ view LineUp(block: Block, attempt: Attempt) {
       transform="translate({-10.0 - spine / 2.0} {(top + bottom) / 2.0}) rotate(-90)"
       font-size={size}
     >
-      {reader.order.reading(attempt)}
+      {sorting.order.reading(attempt)}
     </text>
     for place, bib in attempt.line_up key place {
       (x, y) = (column_x(place), lettering.bib_y(place))

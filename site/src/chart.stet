@@ -4,35 +4,38 @@ import ./crew { Bib }
 import ./edition
 import ./halftone { Dot, column_x, dot_radius, dots_path, margin, width }
 import ./pointing { Pointing }
-import ./reader
+import ./projector
+import ./shown
+import ./sorting
+import ./spotlight
 
 pub view Chart() {
   <Pointing><Plates/></Pointing>
 }
 
 view Plates() {
-  <svg class="plate" viewBox="0 0 {width} {reader.layout.height()}" role="presentation">
+  <svg class="plate" viewBox="0 0 {width} {sorting.layout.height()}" role="presentation">
     <Axes/>
     <g class="dots">
-      for index, row in reader.rows key index {
+      for index, row in shown.rows key index {
         <DotRow index={index} squashes={row.dots}/>
       }
     </g>
   </svg>
 
   // The red ink has a plate of its own, so that moving the pointer doesn't repaint 8,000 dots.
-  <svg class="plate red-plate" viewBox="0 0 {width} {reader.layout.height()}" aria-hidden="true">
+  <svg class="plate red-plate" viewBox="0 0 {width} {sorting.layout.height()}" aria-hidden="true">
     if edition.accused.last() is some(bib) { <Accused bib={bib}/> }
-    if reader.pointed is some(dot) { <Highlight dot={dot}/> }
+    if spotlight.lit is some(dot) { <Highlight dot={dot}/> }
   </svg>
 }
 
 // The accused carrier's dot in every row, which slides along with that row.
 view Accused(bib: Bib) {
   <g class="accused">
-    for index, row in reader.rows key index {
-      place = reader.attempts[index].place_of(bib)
-      start = reader.layout.starts[index]
+    for index, row in shown.rows key index {
+      place = shown.attempts[index].place_of(bib)
+      start = sorting.layout.starts[index]
       <circle
         cx={column_x(place)}
         r={dot_radius(row.dots[place]) + 0.6}
@@ -44,9 +47,9 @@ view Accused(bib: Bib) {
 }
 
 view Highlight(dot: Dot) {
-  start = reader.layout.starts[dot.index]
-  centre = reader.layout.centre(dot)
-  squashes = reader.rows[dot.index].dots
+  start = sorting.layout.starts[dot.index]
+  centre = sorting.layout.centre(dot)
+  squashes = shown.rows[dot.index].dots
 
   <rect class="ribbon" x={margin - 5.0} y={start.y - 6.0} width={width - margin + 5.0} height="12"/>
   <path d={dots_path(squashes)} transform="translate({start.x} {start.y})"/>
@@ -55,11 +58,11 @@ view Highlight(dot: Dot) {
 
 // Rows keep their order in the document and are moved by a style, so that they can slide.
 view DotRow(index: Int, squashes: [Int]) {
-  live start = reader.layout.starts[index]
+  live start = sorting.layout.starts[index]
 
   <path
     d={dots_path(squashes)}
-    class.peeled={reader.replaying == index}
+    class.peeled={projector.replaying == index}
     style.translate="{@start.x}px {@start.y}px"
     style.transition-delay="{index * 2}ms"
   />

@@ -4,7 +4,8 @@ import ./crew { Bib, first_name_of, name_of, search }
 import ./edition
 import ./inquiry { alibi, streaks_of }
 import ./portrait { Portrait }
-import ./reader
+import ./projector
+import ./sorting
 
 const confessions = [
   "I was brought up not to interrupt.",
@@ -78,14 +79,19 @@ view Correction(bib: Bib) {
     "{name_of(bib)}, now marked in red, starts a streak in {streaks_of(edition.real_rows, bib)} of the {edition.real_rows.size} rows. "
     "The Bugle apologises, and has sent round some fruit."
   </p>
-  <Button on.press={reader.replay(alibi(edition.real_attempts, bib))}>
+  <Button on.press={projector.open(alibi(edition.real_attempts, bib))}>
     "Watch {first_name_of(bib)}’s alibi"
   </Button>
-  if reader.order != :shouter { <p><em>"A source suggests asking who was shouting."</em></p> }
+  if sorting.order != :shouter { <p><em>"A source suggests asking who was shouting."</em></p> }
 }
 
 view Confession(bib: Bib) {
   apologies = edition.accused.size - 1
+
+  fn read_next_year() {
+    edition.print_next_year()
+    sorting.sort_by(:time)
+  }
 
   <h2>"Stop press"</h2>
   <div class="mugshot">
@@ -100,7 +106,7 @@ view Confession(bib: Bib) {
       ", less the cost of {apologies.with_noun("apology", "apologies")}."
     }
   </p>
-  <Button class="primary" on.press={reader.read_next_year()}>"Read next year’s paper"</Button>
+  <Button class="primary" on.press={read_next_year()}>"Read next year’s paper"</Button>
 }
 
 // Ignores the second half of a double click, since the first has changed what's under the pointer.

@@ -5,7 +5,7 @@ import ./halftone { Dot }
 import ./orders { particulars }
 import ./portrait { Portrait }
 import ./quotes { quote }
-import ./reader
+import ./shown
 
 fn condition(squash: Int) -> Str {
   if is_flattened(squash) {
@@ -17,9 +17,9 @@ fn condition(squash: Int) -> Str {
 
 // The children go at the cutting's foot.
 pub view Interview(dot: Dot, children: view()) {
-  attempt = reader.attempts[dot.index]
+  attempt = shown.attempts[dot.index]
   bib = attempt.line_up[dot.place]
-  squash = reader.rows[dot.index].dots[dot.place]
+  squash = shown.rows[dot.index].dots[dot.place]
 
   <div class="cutting">
     <Portrait bib={bib} squash={squash}/>
@@ -28,7 +28,7 @@ pub view Interview(dot: Dot, children: view()) {
       <p class="squash">"{condition(squash)} by {squash / centimetre} cm"</p>
       <blockquote>"“{quote(attempt, dot.place)}”"</blockquote>
     </div>
-    <p class="particulars">"Attempt {reader.number_of(attempt)}: {particulars(attempt)}"</p>
+    <p class="particulars">"Attempt {shown.number_of(attempt)}: {particulars(attempt)}"</p>
     children()
   </div>
 }

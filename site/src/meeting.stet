@@ -3,7 +3,7 @@ import icons { Icon }
 import ./committee { Committee, dents, flattenings }
 import ./edition
 import ./motions { Motion, fund }
-import ./reader
+import ./shown
 
 pub view Meeting(committee: Committee) {
   <section class="meeting">
@@ -23,7 +23,7 @@ view Ballot(committee: Committee, motion: Motion) {
 
   fn vote() {
     edition.toggle_motion(motion)
-    reader.show_rerun()
+    shown.choose_rerun()
   }
 
   <label class="motion">

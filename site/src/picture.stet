@@ -4,7 +4,8 @@ import ./chart { Chart }
 import ./edition
 import ./hindsight { Hindsight }
 import ./orders { Order }
-import ./reader
+import ./shown
+import ./sorting
 
 table caption(order: Order) -> (Str, Text) {
   :time    => ("Our picture.", "The first attempt is at the top. The grey serpent is the silver band, which marched up and down all day drowning people out.")
@@ -19,23 +20,23 @@ pub view Picture() {
     class="orders"
     aria-label="Sort the rows"
     items={Order.all}
-    selected={reader.order}
-    on.select={reader.sort_by(value)}
+    selected={sorting.order}
+    on.select={sorting.sort_by(value)}
   >
     view label(order) { {order.label} }
   </tabs.Tabs>
   <tabs.Panel id="orders" class="panel">
-    (title, words) = if reader.is_rerun {
+    (title, words) = if shown.is_rerun {
       ("Artist’s impression.", "{edition.carried_motions.map(motion => motion.label).join(". ")}.")
     } else {
-      caption(reader.order)
+      caption(sorting.order)
     }
     if edition.sitting is not none {
       <div class="easel">
         if edition.carried_motions.is_empty() {
           <p>"Carry a motion, and our artist will redraw the day."</p>
         } else {
-          <Hindsight on.flip={reader.flip_picture()}/>
+          <Hindsight on.flip={shown.flip()}/>
         }
       </div>
     }

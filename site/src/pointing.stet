@@ -3,8 +3,11 @@ import widgets/floating
 import ./geometry { Point }
 import ./halftone { Dot }
 import ./interview { Interview }
-import ./reader
+import ./projector
 import ./ruler { on_chart }
+import ./shown
+import ./sorting
+import ./spotlight
 
 // Whichever was used last is in charge of the lit dot, and that decides when its quote goes.
 // - The mouse's follows it, and goes when it leaves the chart.
@@ -27,7 +30,7 @@ pub view Pointing(children: view()) {
     role="application"
     tabindex="0"
     aria-label="The chart. The arrow keys move from dot to dot, and Enter replays a row."
-    on.blur={if @tool == :keys { reader.point_at(none) }}
+    on.blur={if @tool == :keys { spotlight.put_out() }}
     on.keydown={press_key(event)}
   >
     <div
@@ -35,12 +38,12 @@ pub view Pointing(children: view()) {
       on.pointerdown={@tool = if event.touch { :finger } else { :mouse }}
       on.pointermove={move_mouse(event)}
       on.pointerup={@released_at = on_chart(event)}
-      on.pointerleave={if is_mouse_in_charge(event) { reader.point_at(none) }}
+      on.pointerleave={if is_mouse_in_charge(event) { spotlight.put_out() }}
       on.click={click(event)}
     >
       children()
       <div aria-live="polite">
-        if reader.pointed is some(dot) { <Quote key={dot} dot={dot}/> }
+        if spotlight.lit is some(dot) { <Quote key={dot} dot={dot}/> }
       </div>
     </div>
   </div>
@@ -52,7 +55,7 @@ pub view Pointing(children: view()) {
 // - Any other press stops at the quote, and puts it away.
 // - A finger's quote has a button, since a tap on a dot doesn't replay its row.
 view Quote(dot: Dot) {
-  // Otherwise the chart would put the tool in charge, and take the click that follows for itself.
+  // If the chart heard the press, it would change tools and take the click for itself.
   fn press_quote(event: PointerEvent) {
     if not is_mouse_in_charge(event) { event.stop_propagation() }
   }
@@ -60,7 +63,7 @@ view Quote(dot: Dot) {
   fn click_quote(event: PointerEvent) {
     if is_mouse_in_charge(event) { return }
     event.stop_propagation()
-    reader.point_at(none)
+    spotlight.put_out()
   }
 
   <div
@@ -83,7 +86,7 @@ view Quote(dot: Dot) {
             class="primary"
             // A mouse that took over here would take the button away before it could be clicked.
             on.pointermove={event.stop_propagation()}
-            on.click={reader.replay(dot.index)}
+            on.click={projector.open(dot.index)}
           >
             "Replay this row"
           </button>
@@ -94,13 +97,13 @@ view Quote(dot: Dot) {
 }
 
 task put_quote_away {
-  run while reader.pointed is not none
+  run while spotlight.lit is not none
 
   await Window.wait_for_press_outside("#chart")
-  reader.point_at(none)
+  spotlight.put_out()
 }
 
-fn point(at: Point) { reader.point_at(reader.layout.dot_at(at, reader.rows)) }
+fn point(at: Point) { spotlight.move_to(sorting.layout.dot_at(at, shown.rows)) }
 
 // The event is the mouse's, and so is the lit dot.
 fn is_mouse_in_charge(event: PointerEvent) -> Bool { @tool == :mouse and not event.touch }
@@ -127,7 +130,7 @@ fn mouse_takes_charge(event: PointerEvent) -> Bool {
 
 // The mouse can't be relied on to report a move when the wheel scrolls the chart under it.
 task follow_scroll {
-  run while @tool == :mouse and reader.pointed is not none
+  run while @tool == :mouse and spotlight.lit is not none
 
   loop {
     await Window.wait_for(["scroll"])
@@ -140,24 +143,30 @@ fn click(event: PointerEvent) {
   at = @released_at.take() else on_chart(event)
   if @tool == :mouse {
     // It replays the row that's lit, even if the keys or a finger chose that.
-    if reader.pointed is none { point(at) }
-    reader.replay_pointed()
+    if spotlight.lit is none { point(at) }
+    replay_lit_row()
   } else {
     point(at)
   }
 }
 
+fn replay_lit_row() {
+  if spotlight.lit is some(dot) { projector.open(dot.index) }
+}
+
+fn step(down: Int, right: Int) { spotlight.step(sorting.layout, down, right) }
+
 fn press_key(event: KeyEvent) {
   if event.alt or event.ctrl or event.meta { return }
   match event.key {
-    "ArrowUp" => reader.step(-1, 0)
-    "ArrowDown" => reader.step(1, 0)
-    "ArrowLeft" => reader.step(0, -1)
-    "ArrowRight" => reader.step(0, 1)
-    "PageUp" => reader.step(-20, 0)
-    "PageDown" => reader.step(20, 0)
-    "Enter" | " " => reader.replay_pointed()
-    "Escape" => reader.point_at(none)
+    "ArrowUp" => step(-1, 0)
+    "ArrowDown" => step(1, 0)
+    "ArrowLeft" => step(0, -1)
+    "ArrowRight" => step(0, 1)
+    "PageUp" => step(-20, 0)
+    "PageDown" => step(20, 0)
+    "Enter" | " " => replay_lit_row()
+    "Escape" => spotlight.put_out()
     else => return
   }
 
@@ -166,8 +175,8 @@ fn press_key(event: KeyEvent) {
 }
 
 task keep_dot_in_view {
-  run while @tool == :keys and reader.pointed is not none
-  restart on reader.pointed
+  run while @tool == :keys and spotlight.lit is not none
+  restart on spotlight.lit
 
   await next_draw()
   Window.scroll_into_view("ring")

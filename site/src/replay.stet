@@ -10,7 +10,7 @@ import ./geometry { ease }
 import ./hindsight { Hindsight }
 import ./orders { particulars }
 import ./peel { Flight }
-import ./reader
+import ./shown
 import ./street { Street }
 import ./strip { Strip, plan_flight }
 
@@ -31,9 +31,9 @@ pub view Replay(index: Int, on.close) {
   var close_up = wide_shot.width
   var flight: Flight? = none
   var age = if @is_calm { grown_at } else { 0 }
-  var time: Time = first_frame(reader.attempts[index])
+  var time: Time = first_frame(shown.attempts[index])
   var is_playing = true
-  live attempt = reader.attempts[index]
+  live attempt = shown.attempts[index]
   live growth = ease(F64(@age), F64(lands_at), F64(grown_at))
   live shot = if @is_calm { wide_shot } else { shot_at(@attempt, @time, @close_up) }
 
@@ -59,7 +59,7 @@ pub view Replay(index: Int, on.close) {
 
   // The other film starts at once, so a row that's still in flight has nowhere to land.
   fn change_film() {
-    reader.flip_picture()
+    shown.flip()
     @age = grown_at
     @time = first_frame(@attempt)
     @is_playing = true
@@ -69,11 +69,11 @@ pub view Replay(index: Int, on.close) {
     id="replay"
     class="replay"
     style.--shown="{ease(F64(@age), 600.0, 1300.0) * 100.0}%"
-    aria-label="Replay of attempt {reader.number_of(@attempt)}"
+    aria-label="Replay of attempt {shown.number_of(@attempt)}"
     on.close={on.close()}
   >
     <header>
-      <h2>"Attempt {reader.number_of(@attempt)}"</h2>
+      <h2>"Attempt {shown.number_of(@attempt)}"</h2>
       <p>{particulars(@attempt)}</p>
       if not edition.carried_motions.is_empty() {
         <div class="films"><Hindsight on.flip={change_film()}/></div>

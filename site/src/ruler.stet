@@ -3,7 +3,7 @@ import page
 import ./edition
 import ./geometry { Point }
 import ./halftone
-import ./reader
+import ./sorting
 
 // Where the chart is in the window, in pixels.
 pub type Frame { corner: Point, width: F64 }
@@ -32,7 +32,7 @@ pub var scale = 1.0
 
 task follow_scale {
   // Sorting changes the page's height, and so does the committee. That can bring in a scroll bar.
-  restart on reader.order, edition.exposed
+  restart on sorting.order, edition.exposed
 
   await next_draw()
   loop {

@@ -7,20 +7,21 @@ import ./film { first_frame }
 import ./geometry { Point }
 import ./halftone { Dot, dot_radius }
 import ./peel { Blot, Flight }
-import ./reader
 import ./ruler
+import ./shown
+import ./sorting
 
 // Measures the chart and the street as they're drawn now.
 pub fn plan_flight(index: Int) -> Flight? {
   (chart, street) = (try ruler.measure(), try page.rect("#street"))
   street_scale = street.width / wide_shot.width
   street_edge = Point { x: street.x, y: street.y + street.height / 2.0 }
-  attempt = reader.attempts[index]
+  attempt = shown.attempts[index]
 
   var flight = Flight { from: [], to: [] }
   for place, spot in pose(attempt, first_frame(attempt)) {
-    radius = dot_radius(reader.rows[index].dots[place])
-    printed = chart.to_window(reader.layout.centre(Dot { index, place }))
+    radius = dot_radius(shown.rows[index].dots[place])
+    printed = chart.to_window(sorting.layout.centre(Dot { index, place }))
     filmed = (spot.point() - wide_shot.left_edge()) * street_scale
     flight.from.push(Blot { centre: printed, radius: radius * chart.scale() })
     flight.to.push(Blot { centre: street_edge + filmed, radius: radius * dot_scale * street_scale })

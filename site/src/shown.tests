@@ -1,6 +1,7 @@
 import test_tabs { BrowserTab, css }
 import ./day { Day }
 import ./film { last_frame }
+import ./halftone { dot_radius }
 import ./motions { Motion }
 import ./playing { click_row, open_committee, point_at_dot, remarks_on_latecomers }
 import ./printout { check_last_frame, printed_row, printed_rows }
@@ -12,7 +13,7 @@ with test_tabs
 fn check_dots(tab: BrowserTab, attempts: [Attempt]) {
   for row in printed_rows(tab) {
     for place, squash in attempts[row.index].squashes() {
-      expect row.radii[place].is_near(halftone.dot_radius(squash), 0.006)
+      expect row.radii[place].is_near(dot_radius(squash), 0.006)
     }
   }
 }

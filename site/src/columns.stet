@@ -1,14 +1,14 @@
 // The rest of the front page: the story, the key to the picture and the small ads.
 import ./attempt { centimetre }
-import ./committee
 import ./crew { name_of }
+import ./damage
 import ./edition
 import ./halftone { dot_radius }
 import ./ruler
 
 pub view Story() {
-  live flattenings = committee.flattenings(edition.real_attempts)
-  live dents = committee.dents(edition.real_attempts)
+  live flattenings = damage.flattenings(edition.real_attempts)
+  live dents = damage.dents(edition.real_attempts)
 
   <article class="story">
     <h2>"“Loads of room,” carriers were told"</h2>

@@ -1,14 +1,9 @@
 // One year's carnival committee: what it has carried, what it can afford, and how well it has done.
-import ./attempt { Attempt, is_flattened }
+import ./attempt { Attempt }
 import ./crew { Bib }
+import ./damage { flattenings }
 import ./motions { Choice, Motion, choice_count, fund, toggling_costs_the_price }
 import ./rerun { rerun }
-
-pub fn flattenings(attempts: [Attempt]) -> Int {
-  attempts.sum(attempt => attempt.squashes().count(is_flattened))
-}
-
-pub fn dents(attempts: [Attempt]) -> Int { attempts.count(attempt => attempt.hits_van()) }
 
 fn reruns(real: [Attempt], dawdler: Bib, choice: Choice) -> List<Attempt> {
   real.map(attempt => rerun(attempt, dawdler, choice))

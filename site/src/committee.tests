@@ -1,3 +1,4 @@
+import ./damage { dents }
 import ./day { Day }
 import ./samples { affordable_choices, late_at, tidy }
 

@@ -1,8 +1,6 @@
 // The replay's timing and commentary.
-import ./attempt { Attempt, Time, centimetre, is_flattened, metre }
+import ./attempt { Attempt, Time, metre }
 import ./crew { Bib, Place, crew_size, name_of }
-import ./skeleton { Skeleton, full_tail }
-import ./stall { knocks }
 
 // The slider moves by this many milliseconds, so the film begins and ends on a multiple of it.
 pub const notch = 50
@@ -63,33 +61,4 @@ pub fn commentary(attempt: Attempt, time: Time, is_secret: Bool) -> Text {
 pub proof fn commentary_keeps_the_secret(attempt: Attempt, line_up: [Bib; crew_size], time: Time) {
   claim commentary(Attempt { ..attempt, line_up }, time, is_secret: true)
     == commentary(attempt, time, is_secret: true)
-}
-
-// The figures under the replay, each with its label.
-pub fn damage_report(attempt: Attempt) -> List<(Text, Text)> {
-  claim never panics
-
-  // What's said of the van is what the replay shows, once the dragon has stopped.
-  spec tail = Skeleton(attempt, attempt.duration()).tail_length
-  claim (result[4].1 == "Spared") == (tail == full_tail)
-  claim (result[4].1 == "Tickled") == (tail < full_tail and not attempt.hits_van())
-  claim (result[4].1 == "Dented") == attempt.hits_van()
-
-  squashes = attempt.squashes()
-  worst = squashes.max() else panic("the crew isn't empty")
-  victim = attempt.line_up[squashes.find(worst) else panic("somebody had the worst of it")]
-  seconds = F64(attempt.duration() - attempt.shouted_at()) / 1000.0
-  [
-    ("“Stop!” took", "{seconds.to_fixed(1)} seconds"),
-    ("Flattened", squashes.count(is_flattened).with_noun("carrier", "carriers")),
-    ("Worst off", "{name_of(victim)}, {worst / centimetre} cm"),
-    ("Fruit upset", knocks(attempt).size.with_noun("crate", "crates")),
-    ("The van", van_damage(attempt)),
-  ]
-}
-
-fn van_damage(attempt: Attempt) -> Text {
-  if attempt.hits_van() { return "Dented" }
-  room = attempt.at(attempt.duration())[0].position
-  if room < full_tail * centimetre { "Tickled" } else { "Spared" }
 }

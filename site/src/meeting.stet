@@ -1,6 +1,7 @@
 // The committee's column: the motions to tick, and the minutes.
 import icons { Icon }
-import ./committee { Committee, dents, flattenings }
+import ./committee { Committee }
+import ./damage { dents, flattenings }
 import ./edition
 import ./motions { Motion, fund }
 import ./shown

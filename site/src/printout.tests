@@ -2,7 +2,7 @@
 import test_tabs { BoundingBox, BrowserTab, css }
 import ./attempt { Attempt }
 import ./buckle { pose }
-import ./film { damage_report }
+import ./damage { damage_report }
 import ./models { stripe_starts }
 
 pub data PrintedRow { index: Int, x: F64, y: F64, radii: List<F64> }
@@ -61,7 +61,11 @@ pub fn drawn_spot(tab: BrowserTab, place: Int) -> List<F64> {
 // The open replay has reached the end of this attempt, and has the dots that its row was printed
 // with.
 pub fn check_last_frame(tab: BrowserTab, attempt: Attempt, printed: PrintedRow) {
-  expect tab.texts(css("dialog dd")) == damage_report(attempt).map(line => line.1)
+  report = damage_report(attempt)
+  expect tab.texts(css("dialog dt"))
+    == ["“Stop!” took", "Flattened", "Worst off", "Fruit upset", "The van"]
+  expect tab.texts(css("dialog dd"))
+    == [report.stop_took, report.flattened, report.worst_off, report.fruit_upset, report.van.word]
   expect numbers_at(tab, "#front-van", "transform")[0] == F64(attempt.gap / 10_000)
   for place, spot in pose(attempt, 100_000) {
     expect drawn_spot(tab, place)[..2] == [F64(spot.x), F64(spot.y)]

@@ -1,4 +1,4 @@
-import ./committee { dents, flattenings }
+import ./damage { dents, flattenings }
 import ./day { Day, as_dealt }
 import ./models { clear_rows, dawdler_of }
 import ./samples { late_at }

@@ -4,8 +4,9 @@ import page
 import widgets/dialog
 import ./attempt { Attempt, Time }
 import ./camera { close_up_width, shot_at, wide_shot }
+import ./damage { damage_report }
 import ./edition
-import ./film { commentary, damage_report, first_frame, last_frame, notch }
+import ./film { commentary, first_frame, last_frame, notch }
 import ./geometry { ease }
 import ./hindsight { Hindsight }
 import ./orders { particulars }
@@ -159,9 +160,13 @@ view Controls(attempt: Attempt, edit time: Time, edit is_playing: Bool, is_ready
 }
 
 view Damage(attempt: Attempt) {
+  report = damage_report(attempt)
+
   <dl>
-    for i, line in damage_report(attempt) key i {
-      <div><dt>{line.0}</dt><dd>{line.1}</dd></div>
-    }
+    <div><dt>"“Stop!” took"</dt><dd>{report.stop_took}</dd></div>
+    <div><dt>"Flattened"</dt><dd>{report.flattened}</dd></div>
+    <div><dt>"Worst off"</dt><dd>{report.worst_off}</dd></div>
+    <div><dt>"Fruit upset"</dt><dd>{report.fruit_upset}</dd></div>
+    <div><dt>"The van"</dt><dd>{report.van.word}</dd></div>
   </dl>
 }

@@ -1,4 +1,5 @@
-import ./film { band_position, damage_report }
+import ./damage { damage_report }
+import ./film { band_position }
 import ./models { dawdler_of }
 import ./motions { Motion }
 import ./samples { choice_of, reruns_of_1974 }
@@ -45,12 +46,13 @@ test "a rerun is what its motions say, in whatever order they're applied" (
 
 test "with elocution and no band, attempt 1 flattens nobody, and no replay has the band" {
   reruns = reruns_of_1974([:elocution, :pub_trip])
-  expect damage_report(reruns[0])[..2].map(line => line.1) == ["3.0 seconds", "0 carriers"]
+  report = damage_report(reruns[0])
+  expect report.stop_took == "3.0 seconds" and report.flattened == "0 carriers"
   expect reruns.all(attempt => band_position(attempt) is none)
 }
 
 test "with a speed limit and the vans moved, the van is mostly spared" {
-  reports = reruns_of_1974([:speed_limit, :vans]).map(attempt => damage_report(attempt)[4].1)
+  reports = reruns_of_1974([:speed_limit, :vans]).map(attempt => damage_report(attempt).van.word)
   expect ["Dented", "Tickled", "Spared"].map(word => reports.count(report => report == word))
     == [47, 33, 120]
 }

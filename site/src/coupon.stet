@@ -1,8 +1,9 @@
 // The coupon on which the reader names the dawdler, and what the paper prints in reply.
 import widgets/combobox
+import ./alibi { alibi }
 import ./crew { Bib, first_name_of, name_of, search }
 import ./edition
-import ./inquiry { alibi, streaks_of }
+import ./inquiry { streaks_of }
 import ./portrait { Portrait }
 import ./projector
 import ./sorting

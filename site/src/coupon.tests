@@ -143,7 +143,7 @@ test "Pam's alibi is attempt 7, however the rows are sorted" {
   expect tab.texts(css("dialog h2")) == ["Attempt 7"]
 }
 
-// Goes by the delays, which the coupon never sees. Lateness at the very tail starts no streak.
+// Counts the streaks from the delays, and not the dots. Lateness at the very tail starts none.
 fn is_discreet_alibi(attempt: Attempt, bib: Bib) -> Bool {
   attempt.delays[1..].count(delay => delay >= 900) >= 3
     and attempt.squashes()[attempt.place_of(bib)] <= 500_000

@@ -31,33 +31,6 @@ pub fn streaks_of(rows: [Row], bib: Bib) -> Int {
   rows.count(row => row.points_at(bib))
 }
 
-fn Row.streak_count(self) -> Int {
-  List.filled_by(crew_size, place => place).count(place => @starts_streak(place))
-}
-
-// With three streaks to choose from, a row doesn't give the dawdler away.
-fn Row.is_alibi_for(self, bib: Bib) -> Bool {
-  @streak_count() >= 3 and @bibs.find(bib) is some(place) and not is_flattened(@dots[place])
-}
-
-// The index of the attempt that's shown to clear this carrier. Failing a better one, it's the first
-// in which they were prompt. That goes by the delays, since at the tail the dots can't tell.
-pub fn alibi(attempts: [Attempt], bib: Bib) -> Int {
-  require any attempt in attempts { not attempt.has_latecomer(bib) }
-  claim never panics
-  claim if any attempt in attempts { row_of(attempt).is_alibi_for(bib) } {
-    row_of(attempts[result]).is_alibi_for(bib)
-      and every attempt in attempts[..result] { not row_of(attempt).is_alibi_for(bib) }
-  } else {
-    not attempts[result].has_latecomer(bib)
-      and every attempt in attempts[..result] { attempt.has_latecomer(bib) }
-  }
-
-  attempts.find_where(attempt => row_of(attempt).is_alibi_for(bib))
-    else attempts.find_where(attempt => not attempt.has_latecomer(bib))
-    else panic("only the dawdler is always late")
-}
-
 // Away from the very tail, a streak starts at every late carrier and nowhere else.
 pub proof fn streaks_show_lateness(attempt: Attempt, place: Place) {
   require place > 0
@@ -95,23 +68,4 @@ pub proof fn story_names_last_years_answer(year: Int, bib: Bib) {
   if Day.new(year - 1) returns last_year {
     chart_exposes_dawdler(last_year, last_year.attempts.map(row_of), bib)
   }
-}
-
-// Anybody who's wrongly accused has an alibi to watch, and really is prompt in that attempt.
-pub proof fn alibi_clears(day: Day, bib: Bib) {
-  require not day.is_dawdler(bib)
-
-  spec index = alibi(day.attempts, bib)
-  claim 0 <= index < day.attempts.size
-  claim every place, wearer in day.attempts[index].line_up {
-    if wearer == bib { not day.attempts[index].is_late(place) }
-  }
-
-  latecomers_are_flattened(day.attempts[index], day.attempts[index].place_of(bib))
-}
-
-proof fn latecomers_are_flattened(attempt: Attempt, place: Place) {
-  claim if attempt.is_late(place) { is_flattened(attempt.squashes()[place]) }
-
-  prove attempt.heard_at(place + 1) == attempt.heard_at(place) + attempt.delays[place]
 }

@@ -1,8 +1,9 @@
 // What the carnival committee can vote for, and what it costs, in pounds.
+import ./day { first_year }
 
 pub const fund = 10
 
-pub table Motion | label: Str             | effect: Str                   | price_in_1974: u8 {
+pub table Motion | label: Str             | effect: Str                   | first_price: u8 {
   front          | "Dawdler to the front" | "With nobody left to tell."   | 2
   elocution      | "Elocution lessons"    | "The dawdler speaks up."      | 6
   tea            | "Strong tea"           | "Wakes the other latecomers." | 5
@@ -15,13 +16,16 @@ pub table Motion | label: Str             | effect: Str                   | pric
 pub fn Motion.price(self, year: Int) -> Int {
   claim 2 <= result <= 6
 
+  // The prices come round again after `count` years, so whole rounds don't matter. Dropping them
+  // first keeps the subtraction from overflowing, whatever the year.
   count = Motion.all.size
-  Motion.all[(Int(self) + year % count - 1974).floor_mod(count)].price_in_1974
+  lines_moved = year % count - first_year
+  Motion.all[(Int(self) + lines_moved).floor_mod(count)].first_price
 }
 
 pub proof fn prices_move_up(motion: Motion, year: Int) {
   require year < Int.max_value()
-  claim motion.price(1974) == motion.price_in_1974
+  claim motion.price(1974) == motion.first_price
   claim motion.price(year + 1) == (Motion.all.get(Int(motion) + 1) else :front).price(year)
 }
 

@@ -2,6 +2,7 @@
 import widgets/combobox
 import ./alibi { alibi }
 import ./crew { Bib, first_name_of, name_of, search }
+import ./double_click { Button }
 import ./edition
 import ./inquiry { streaks_of }
 import ./portrait { Portrait }
@@ -16,7 +17,12 @@ const confessions = [
 ]
 
 pub view Coupon() {
-  <section class="coupon" tabindex="-1" aria-live="polite" on.mousedown={keep_unselected(event)}>
+  <section
+    class="coupon"
+    tabindex="-1"
+    aria-live="polite"
+    on.mousedown={double_click.keep_unselected(event)}
+  >
     if edition.exposed is some(bib) {
       <Confession bib={bib}/>
     } else {
@@ -34,7 +40,7 @@ view Entry() {
   fn write(text: Str) {
     @query = text
     @is_unclear = false
-    @last_click = none
+    double_click.start_afresh()
   }
 
   fn send() {
@@ -108,33 +114,4 @@ view Confession(bib: Bib) {
     }
   </p>
   <Button class="primary" on.press={read_next_year()}>"Read next year’s paper"</Button>
-}
-
-// Ignores the second half of a double click, since the first has changed what's under the pointer.
-view Button(on.press, children: view(), ...button) {
-  <button ... on.click={if is_repeat(event) { event.prevent_default() } else { on.press() }}>
-    children()
-  </button>
-}
-
-// The latest click on a button, if nothing has been written since.
-var last_click: PointerEvent? = none
-
-// The browser may count two taps as two single clicks, so this goes by time and place as well.
-fn is_repeat(event: PointerEvent) -> Bool {
-  if event.click_count != 1 { return event.click_count > 1 }
-  is_second_tap = follows_last_click(event)
-  @last_click = event
-  is_second_tap
-}
-
-fn follows_last_click(event: PointerEvent) -> Bool {
-  last = @last_click else return false
-  distance = (event.client_x - last.client_x).hypot(event.client_y - last.client_y)
-  event.time_stamp - last.time_stamp < 600.0 and distance < 24.0
-}
-
-// Where words have taken a button's place, a double click would select one.
-fn keep_unselected(event: PointerEvent) {
-  if event.click_count > 1 and follows_last_click(event) { event.prevent_default() }
 }

@@ -1,7 +1,7 @@
 import test_tabs { BrowserTab, css, open_tab, wait }
 import ./attempt { Attempt }
 import ./day { Day }
-import ./playing { open_paper, open_touch_screen, remarks_on_latecomers, send_coupon }
+import ./playing { open_paper, remarks_on_latecomers, send_coupon }
 import ./printout { drawn_spot, numbers_at, numbers_in, printed_rows, printed_stripes }
 
 with test_tabs
@@ -169,57 +169,6 @@ test "the commentary on Pam's alibi names none of its three latecomers" {
   tab.click("Watch Pam’s alibi")
   expect remarks_on_latecomers(tab, Day(1974).attempts[6])
     == List.filled(3, "Somebody has stopped, and is keeping it quiet.")
-}
-
-test "a double click on Accuse brings no objection, and doesn't skip the prize" {
-  tab = open_tab("/")
-  tab.type("Bib number or name", "16")
-  tab.double_click("Accuse")
-  expect tab.is_visible("Correction") and tab.count(css(".objection")) == 0
-  tab.type("Bib number or name", "21")
-  tab.double_click("Accuse")
-  expect tab.is_visible("Carnival Monday, 1974")
-  expect tab.has_text(css(".verdict"), "You win the melon, less the cost of 1 apology.")
-}
-
-// What the page shows after each press of a button in a whole game, which has one blank entry.
-fn play_through(window_width: Int, press: fn(BrowserTab, Str)) -> List<Text> {
-  tab = open_tab("/")
-  tab.resize(window_width, 900)
-  var screens = List<Text>()
-  for entry in ["21", "16", "", "10"] {
-    tab.type("Bib number or name", entry)
-    for button in ["Accuse", "Read next year’s paper"] {
-      if not tab.is_visible(button) { continue }
-      press(tab, button)
-      wait(1s)
-      screens.push(tab.texts(css(".dateline, .coupon, .committee, dialog h2")).join(" | "))
-    }
-  }
-
-  tab.close()
-  screens
-}
-
-// The first click changes the coupon, so what the second lands on depends on the width.
-test "all through a game, a double click on the coupon does what a single click does" {
-  set_time_limit(120s)
-  window_width = each(360, 600, 1000, 1089, 1280)
-  single = play_through(window_width, (tab, button) => tab.click(button))
-  expect single.size == 6 and single.count(screen => screen.contains("Our lawyers")) == 1
-  expect play_through(window_width, (tab, button) => tab.double_click(button)) == single
-}
-
-test "a double tap on Accuse counts as one, but a later tap on a blank entry gets the objection" {
-  tab = open_touch_screen(360, 740)
-  tab.type("Bib number or name", "16")
-  tab.tap("Accuse")
-  wait(200ms)
-  tab.tap("Accuse")
-  expect tab.is_visible("Correction") and tab.count(css(".objection")) == 0
-  wait(1s)
-  tab.tap("Accuse")
-  expect tab.count(css(".objection")) == 1
 }
 
 test "Una can be accused in each of the ways that the paper prints her" {

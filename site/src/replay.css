@@ -14,7 +14,6 @@
 .replay[open] { display: grid; gap: 0.7rem }
 .replay > * { margin: 0; opacity: var(--shown) }
 .replay::backdrop { background: #211d1a99; opacity: var(--shown); backdrop-filter: none; animation: none; transition: none }
-.shield { position: fixed; inset: 0 }
 
 header { display: flex; flex-wrap: wrap; align-items: center; justify-content: space-between; gap: 0.3rem 1rem }
 header h2 { flex: none; margin: 0; font-size: 2.1rem }

@@ -5,6 +5,7 @@ import widgets/dialog
 import ./attempt { Attempt, Time }
 import ./camera { close_up_width, shot_at, wide_shot }
 import ./damage { damage_report }
+import ./double_click { Shield }
 import ./edition
 import ./film { commentary, first_frame, last_frame, notch }
 import ./geometry { ease }
@@ -102,18 +103,6 @@ pub view Replay(index: Int, on.close) {
     }
     <Shield/>
   </dialog.Dialog>
-}
-
-// Catches the second half of a double click, which would close the replay or work its controls.
-view Shield() {
-  var is_up = true
-
-  task lower {
-    await sleep(600ms)
-    @is_up = false
-  }
-
-  if @is_up { <div class="shield"></div> }
 }
 
 view Controls(attempt: Attempt, edit time: Time, edit is_playing: Bool, is_ready: Bool) {

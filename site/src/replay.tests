@@ -40,48 +40,6 @@ test "a row peels from where it was printed, lands in the street, and grows a he
   expect tab.count(css(".peeled")) == 0
 }
 
-test "a second click doesn't close a peeling row, but Escape does" {
-  tab = open_replay(199)
-  wait(300ms)
-  tab.pointer_down()
-  tab.pointer_up()
-  expect tab.count(css("dialog")) == 1
-  tab.press("escape")
-  expect tab.count(css("dialog, .strip, .peeled")) == 0
-}
-
-test "with reduced motion, a double click leaves the replay open" {
-  tab = open_tab("/")
-  tab.resize(1366, 1300)
-  tab.set_reduced_motion(true)
-  click_row(tab, 199)
-  wait(150ms)
-  tab.pointer_down()
-  tab.pointer_up()
-  expect tab.texts(css("dialog h2")) == ["Attempt 200"]
-}
-
-test "a double click anywhere counts as one, and the controls work as soon as they show" {
-  set_time_limit(120s)
-  tab = open_tab("/")
-  tab.resize(800, 1300)
-  tab.set_frame_rate(4)
-  tab.set_reduced_motion(each(false, true))
-  for index in 0..200 by 13 {
-    point_at_dot(tab, index, index % 40)
-    for _ in 0..2 {
-      tab.pointer_down()
-      tab.pointer_up()
-      wait(Duration.from_ms(100 + index))
-    }
-
-    expect tab.texts(css("dialog h2, .controls button")) == ["Attempt {index + 1}", "Pause"]
-    wait(1400ms)
-    tab.click("Stick it back")
-    expect tab.count(css("dialog")) == 0
-  }
-}
-
 test "with reduced motion, nothing flies and the camera keeps still" {
   tab = open_tab("/")
   tab.set_reduced_motion(true)

@@ -1,6 +1,7 @@
 import test_tabs { css, open_tab, wait }
 import ./day { Day }
-import ./playing { click_row, open_paper }
+import ./playing { click_row, open_paper, point_at_dot, send_coupon }
+import ./printout { printed_stripes }
 
 with test_tabs
 
@@ -8,6 +9,34 @@ test "the front page has a headline and a row for each attempt" {
   tab = open_tab("/")
   expect tab.texts(css("h1")) == ["Back a bit, dragon"]
   expect tab.count(css(".dots path")) == 200
+}
+
+test "the README's example runs as shown" {
+  set_time_limit(120s)
+  tab = open_paper(1974)
+  expect tab.texts(css(".reading"))[1] == "No. 25"
+  point_at_dot(tab, 24, 0)
+  expect tab.texts(css("#interview :is(h3, .squash, blockquote)"))
+    == ["Agnes Twill, bib 27", "Laminated by 285 cm", "“I found the van. You’re welcome.”"]
+
+  tab.pointer_down()
+  tab.pointer_up()
+  wait(3s)
+  expect tab.texts(css("dialog h2")) == ["Attempt 25"] and not tab.has_text(css("dialog"), "Una")
+  tab.click("Stick it back")
+
+  send_coupon(tab, "16")
+  expect tab.has_text(
+    css(".verdict"),
+    "Pam Entwistle, now marked in red, starts a streak in 29 of the 200 rows.",
+  )
+  expect tab.is_visible("Watch Pam’s alibi")
+
+  tab.click("Who was shouting")
+  expect printed_stripes(tab).get("21") == [0, 1, 2, 3, 4]
+  send_coupon(tab, "21")
+  expect tab.texts(css("h1")) == ["It was Una Doyle"]
+  expect tab.is_visible("Carnival committee") and tab.is_visible("Read next year’s paper")
 }
 
 test "the story's figures are the day's" {
